@@ -1,0 +1,12 @@
+# Notes
+
+## Open questions about the spec
+- Should requirements that are already consistent have a repair? Trying every subset finds one, which drops nothing, so the search lists that empty repair and no clash. In the same way, a check that refuses even the empty subset gives one empty clash and no repair.
+
+## Rules that must always hold
+1. A clash that I'm shown really can't hold, and if I remove any one of its members, the rest can.
+2. A repair that I'm shown really works, and if I keep any one requirement that it drops, it doesn't.
+3. When the search says that it has finished, I've been shown every minimal clash and every minimal repair.
+4. I'm never shown the same explanation twice.
+5. Every repair touches every clash.
+6. I can stop at any point and carry on later, even after my check has failed, and nothing is lost or repeated.
