@@ -1,0 +1,53 @@
+// Shrinks a set that's inconsistent to a minimal one, by asking one question at a time.
+//
+// It works from the last member to the first. It removes a run of members at a time, and when a
+// removal restores consistency, it bisects that run to find a member that has to stay. The runs
+// adapt to the gaps between such members, so a small clash in a large set takes a few questions for
+// each halving of the set, and a set that's nearly minimal takes about one for each member.
+
+pub type Shrink {
+  // These are always inconsistent.
+  pub readonly members: List<Size>,
+  // The members from this index on have to stay.
+  unsettled: Size,
+  // Removing this many from the end of the unsettled members is known to restore consistency. It's
+  // 0 if no such run is known.
+  suspects: Size,
+  // How many to try removing when there are no suspects.
+  stride: Size,
+}
+
+pub fn Shrink.new(take members: List<Size>) -> Shrink {
+  size = members.size
+  Shrink { members, unsettled: size, suspects: 0, stride: max(size / 2, 1) }
+}
+
+pub fn Shrink.is_minimal(self) -> Bool { @unsettled == 0 }
+
+// The subset to ask about next.
+pub fn Shrink.trial(self) -> List<Size> { @members[..@unsettled - @run()] + @members[@unsettled..] }
+
+// Takes the answer about `trial()`.
+pub fn Shrink.answer(edit self, is_consistent: Bool) {
+  require not @is_minimal()
+
+  run = @run()
+  if is_consistent {
+    @suspects = run
+  } else {
+    @members.remove_range(@unsettled - run, @unsettled)
+    @unsettled -= run
+    if @suspects > 0 { @suspects -= run } else { @stride = 2 * run }
+  }
+
+  if @suspects == 1 {
+    @unsettled -= 1
+    @suspects = 0
+    @stride = max(@stride / 2, 1)
+  }
+}
+
+// How many members the trial leaves out.
+fn Shrink.run(self) -> Size {
+  if @suspects > 0 { @suspects / 2 } else { min(@stride, @unsettled) }
+}
