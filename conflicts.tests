@@ -1,0 +1,54 @@
+fn listed(requirements: List<Text>, is_consistent: fn([Text]) -> Bool) -> List<Text> {
+  var search = Search.new(requirements), lines = List<Text>()
+  while search.next(is_consistent) is some(found) {
+    lines.push("{found.kind.name} {found.members.join("+")} at {found.positions}")
+  }
+
+  // A search that has finished stays finished.
+  expect search.next(_ => panic("there's nothing left to check")) is none
+  lines.sorted()
+}
+
+fn suits_a_vegan(order: [Text]) -> Bool {
+  not (order.has("vegan") and (order.has("cheese") or order.has("ham")))
+}
+
+test "it lists the clashes and the repairs, and leaves out what's innocent" {
+  expect listed(["ham", "olives", "vegan", "cheese"], suits_a_vegan) == [
+    "clash ham+vegan at [0, 2]",
+    "clash vegan+cheese at [2, 3]",
+    "repair ham+cheese at [0, 3]",
+    "repair vegan at [2]",
+  ]
+}
+
+test "equal requirements are told apart by their positions" {
+  expect listed(["ham", "vegan", "ham"], suits_a_vegan) == [
+    "clash ham+vegan at [0, 1]",
+    "clash vegan+ham at [1, 2]",
+    "repair ham+ham at [0, 2]",
+    "repair vegan at [1]",
+  ]
+}
+
+expect listed(["ham", "cheese"], suits_a_vegan) == ["repair  at []"]
+expect listed([], suits_a_vegan) == ["repair  at []"]
+expect listed(["ham", "cheese"], _ => false) == ["clash  at []"]
+expect listed([], _ => false) == ["clash  at []"]
+
+test "the check gets each subset in its original order" {
+  _ = listed(["a", "b", "c", "d", "e", "f"], subset => {
+    expect subset.is_sorted() and Set.of(subset).size == subset.size
+    subset.size <= 3
+  })
+}
+
+test "the first of 2^100 repairs comes without the others" {
+  var search = Search.new(List.filled_by(200, i => i / 2)), kinds = List<Kind>()
+  for _ in 0..101 {
+    found = search.next(slots => Set.of(slots).size == slots.size) else panic("it ended early")
+    kinds.push(found.kind)
+  }
+
+  expect kinds == List.filled(100, Kind.clash) + [Kind.repair]
+}

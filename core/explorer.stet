@@ -1,0 +1,78 @@
+// The whole search, on the requirements' positions. It never calls the check. It says which subset
+// it wants checked, and changes nothing until it's given the answer.
+//
+// The minimal repairs are the minimal hitting sets of the minimal clashes. So the walk proposes a
+// repair for the clashes that are known. If what that leaves is consistent, the repair is a real
+// one. Otherwise, what it leaves is shrunk to a new clash, which the walk learns.
+
+import ./shrink { Shrink }
+import ./walk { Walk }
+
+pub type Kind = clash | repair
+
+// The positions are in ascending order.
+pub data Finding { kind: Kind, positions: List<Size> }
+
+pub type Need = check | work | nothing
+
+pub type Explorer { size: Size, walk: Walk, shrink: Shrink? }
+
+pub fn Explorer.new(size: Size) -> Explorer {
+  Explorer { size, walk: Walk.new(size), shrink: none }
+}
+
+// Whether to call `question` and `answer` next, or `work`, or nothing since the search is over.
+pub fn Explorer.need(self) -> Need {
+  match @walk.state {
+    :proposing => :check
+    :moving => :work
+    :finished => :nothing
+  }
+}
+
+pub fn Explorer.work(edit self) {
+  require @need() == :work
+
+  @walk.advance()
+}
+
+// The positions of the subset to check, in ascending order.
+pub fn Explorer.question(self) -> List<Size> {
+  if @shrink is some(shrink) { shrink.trial() } else { all_but(@walk.proposal(), @size) }
+}
+
+// Takes the answer to `question()`, and returns the explanation that it completes, if any.
+pub fn Explorer.answer(edit self, is_consistent: Bool) -> Finding? {
+  require @need() == :check
+
+  if edit @shrink is some(shrink) {
+    shrink.answer(is_consistent)
+  } else if is_consistent {
+    @walk.accept()
+    return Finding { kind: :repair, positions: @walk.proposal().sorted() }
+  } else {
+    @shrink = Shrink.new(all_but(@walk.proposal(), @size))
+  }
+
+  if @shrink is some(shrink) and shrink.is_minimal() {
+    positions = copy shrink.members
+    @shrink = none
+    @walk.reject(positions)
+    return Finding { kind: :clash, positions }
+  }
+
+  none
+}
+
+// The other positions below `size`, in ascending order.
+fn all_but(positions: [Size], size: Size) -> List<Size> {
+  var is_left_out = List.filled(size, false)
+  for position in positions { is_left_out[position] = true }
+
+  var others = List<Size>()
+  for position in 0..size {
+    if not is_left_out[position] { others.push(position) }
+  }
+
+  others
+}

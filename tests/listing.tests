@@ -1,0 +1,51 @@
+import conflicts { Search }
+import ./model { Listing, by_trying_every_subset, mask_of, monotone_tables, numbers_below }
+
+// Runs a search to its end. The lists are sorted, and keep any repeats.
+fn by_searching(size: Size, is_consistent: fn(Int) -> Bool) -> Listing {
+  var search = Search.new(numbers_below(size)), listing = Listing { clashes: [], repairs: [] }
+  while search.next(subset => is_consistent(mask_of(subset))) is some(found) {
+    match found.kind {
+      :clash => listing.clashes.push(mask_of(found.members))
+      :repair => listing.repairs.push(mask_of(found.members))
+    }
+  }
+
+  Listing { clashes: listing.clashes.sorted(), repairs: listing.repairs.sorted() }
+}
+
+fn expect_the_right_listing(size: Size, is_consistent: fn(Int) -> Bool) {
+  listing = by_searching(size, is_consistent)
+  expect listing == by_trying_every_subset(size, is_consistent)
+  expect listing.repairs.all(repair => listing.clashes.all(clash => repair & clash != 0))
+}
+
+test "every monotone check on up to five requirements gets what trying every subset finds" {
+  for size in 0..=5 {
+    for answers in monotone_tables(size) {
+      expect_the_right_listing(size, subset => answers[subset])
+    }
+  }
+}
+
+type Member = Int where 0 <= it < 10
+
+test "so do small clashes that overlap" (triples: List<(Member, Member, Member)>) {
+  clashes = triples.map(((a, b, c)) => (1 << a) | (1 << b) | (1 << c))
+  expect_the_right_listing(10, subset => not clashes.any(clash => subset & clash == clash))
+}
+
+test "so do subsets that have to fit in a budget" (costs: [u8; 10], percent: u8) {
+  budget = costs.sum(cost => Int(cost)) * Int(percent) / 255
+  expect_the_right_listing(10, subset => {
+    numbers_below(10).sum(i => ((subset >> i) & 1) * Int(costs[i])) <= budget
+  })
+}
+
+test "a check that isn't monotone still lets the search end, with no repeats" (
+  answers: [Bool; 64],
+) {
+  listing = by_searching(6, subset => answers[subset])
+  expect Set.of(listing.clashes).size == listing.clashes.size
+  expect Set.of(listing.repairs).size == listing.repairs.size
+}
