@@ -24,9 +24,13 @@ pub data Explanation<T: Owned> {
 pub type Search<T: Owned + Copy> { pub readonly requirements: List<T>, explorer: Explorer }
 
 // Starts a search. Nothing is checked until you ask for an explanation.
-pub fn Search.new(take requirements: List<T>) -> Search<T> {
+//
+// `favor` is the kind that you most want to see early. It changes the order and the cost, and not
+// what's listed in the end. The search remembers each explanation of that kind, and none of the
+// other.
+pub fn Search.new(take requirements: List<T>, favor: Kind = :clash) -> Search<T> {
   size = requirements.size
-  Search { requirements, explorer: Explorer.new(size) }
+  Search { requirements, explorer: Explorer.new(size, favor) }
 }
 
 // Returns an explanation that this search hasn't returned before, or none if there are no more.

@@ -1,5 +1,9 @@
-fn listed(requirements: List<Text>, is_consistent: fn([Text]) -> Bool) -> List<Text> {
-  var search = Search.new(requirements), lines = List<Text>()
+fn listed(
+  requirements: List<Text>,
+  is_consistent: fn([Text]) -> Bool,
+  favor: Kind = :clash,
+) -> List<Text> {
+  var search = Search.new(requirements, favor), lines = List<Text>()
   while search.next(is_consistent) is some(found) {
     lines.push("{found.kind.name} {found.members.join("+")} at {found.positions}")
   }
@@ -40,7 +44,7 @@ test "the check gets each subset in its original order" {
   _ = listed(["a", "b", "c", "d", "e", "f"], subset => {
     expect subset.is_sorted() and Set.of(subset).size == subset.size
     subset.size <= 3
-  })
+  }, each(Kind.all))
 }
 
 test "the first of 2^100 repairs comes without the others" {
@@ -51,4 +55,12 @@ test "the first of 2^100 repairs comes without the others" {
   }
 
   expect kinds == List.filled(100, Kind.clash) + [Kind.repair]
+}
+
+test "favoring repairs finds all 100 of them ahead of 2^100 clashes" {
+  var search = Search.new(List.filled_by(200, i => i / 2), favor: :repair)
+  for pair in 0..100 {
+    found = search.next(slots => Set.of(slots).size < 100) else panic("it ended early")
+    expect found.kind == :repair and found.members == [pair, pair]
+  }
 }

@@ -4,21 +4,30 @@
 // The minimal repairs are the minimal hitting sets of the minimal clashes. So the walk proposes a
 // repair for the clashes that are known. If what that leaves is consistent, the repair is a real
 // one. Otherwise, what it leaves is shrunk to a new clash, which the walk learns.
+//
+// The minimal clashes are also the minimal hitting sets of the minimal repairs. So to favor
+// repairs, the same search runs with the two kinds swapped. It shrinks a set to drop, and proposes
+// clashes.
 
 import ./shrink { Shrink }
 import ./walk { Walk }
 
 pub type Kind = clash | repair
 
+fn Kind.other(self) -> Kind {
+  if self == :clash { :repair } else { :clash }
+}
+
 // The positions are in ascending order.
 pub data Finding { kind: Kind, positions: List<Size> }
 
 pub type Need = check | work | nothing
 
-pub type Explorer { size: Size, walk: Walk, shrink: Shrink? }
+// It shrinks explanations of the favored kind, and the walk proposes those of the other.
+pub type Explorer { size: Size, favor: Kind, walk: Walk, shrink: Shrink? }
 
-pub fn Explorer.new(size: Size) -> Explorer {
-  Explorer { size, walk: Walk.new(size), shrink: none }
+pub fn Explorer.new(size: Size, favor: Kind) -> Explorer {
+  Explorer { size, favor, walk: Walk.new(size), shrink: none }
 }
 
 // Whether to call `question` and `answer` next, or `work`, or nothing since the search is over.
@@ -38,18 +47,24 @@ pub fn Explorer.work(edit self) {
 
 // The positions of the subset to check, in ascending order.
 pub fn Explorer.question(self) -> List<Size> {
-  if @shrink is some(shrink) { shrink.trial() } else { all_but(@walk.proposal(), @size) }
+  subject = if @shrink is some(shrink) { shrink.trial() } else { all_but(@walk.proposal(), @size) }
+  match @favor {
+    :clash => subject
+    :repair => all_but(subject, @size)
+  }
 }
 
 // Takes the answer to `question()`, and returns the explanation that it completes, if any.
 pub fn Explorer.answer(edit self, is_consistent: Bool) -> Finding? {
   require @need() == :check
 
+  // Whether the question's subject is an explanation of the favored kind, though maybe not minimal.
+  explains = is_consistent == (@favor == :repair)
   if edit @shrink is some(shrink) {
-    shrink.answer(is_consistent)
-  } else if is_consistent {
+    shrink.answer(explains)
+  } else if not explains {
     @walk.accept()
-    return Finding { kind: :repair, positions: @walk.proposal().sorted() }
+    return Finding { kind: @favor.other(), positions: @walk.proposal().sorted() }
   } else {
     @shrink = Shrink.new(all_but(@walk.proposal(), @size))
   }
@@ -58,7 +73,7 @@ pub fn Explorer.answer(edit self, is_consistent: Bool) -> Finding? {
     positions = copy shrink.members
     @shrink = none
     @walk.reject(positions)
-    return Finding { kind: :clash, positions }
+    return Finding { kind: @favor, positions }
   }
 
   none

@@ -1,16 +1,18 @@
-// Shrinks a set that's inconsistent to a minimal one, by asking one question at a time.
+// Shrinks a set that explains something to a minimal one, by asking one question at a time. A set
+// may explain by being a clash or by being a repair. Either way, its supersets explain too.
 //
-// It works from the last member to the first. It removes a run of members at a time, and when a
-// removal restores consistency, it bisects that run to find a member that has to stay. The runs
-// adapt to the gaps between such members, so a small clash in a large set takes a few questions for
-// each halving of the set, and a set that's nearly minimal takes about one for each member.
+// It works from the last member to the first. It removes a run of members at a time, and when
+// what's left no longer explains, it bisects that run to find a member that has to stay. The runs
+// adapt to the gaps between such members, so a few of them in a large set each take about one
+// question for each halving of the set, and a set that's nearly minimal takes about one for each
+// member.
 
 pub type Shrink {
-  // These are always inconsistent.
+  // These always explain.
   pub readonly members: List<Size>,
   // The members from this index on have to stay.
   unsettled: Size,
-  // Removing this many from the end of the unsettled members is known to restore consistency. It's
+  // Removing this many from the end of the unsettled members is known to be too many. It's
   // 0 if no such run is known.
   suspects: Size,
   // How many to try removing when there are no suspects.
@@ -27,17 +29,17 @@ pub fn Shrink.is_minimal(self) -> Bool { @unsettled == 0 }
 // The subset to ask about next.
 pub fn Shrink.trial(self) -> List<Size> { @members[..@unsettled - @run()] + @members[@unsettled..] }
 
-// Takes the answer about `trial()`.
-pub fn Shrink.answer(edit self, is_consistent: Bool) {
+// Takes the answer to whether `trial()` explains.
+pub fn Shrink.answer(edit self, explains: Bool) {
   require not @is_minimal()
 
   run = @run()
-  if is_consistent {
-    @suspects = run
-  } else {
+  if explains {
     @members.remove_range(@unsettled - run, @unsettled)
     @unsettled -= run
     if @suspects > 0 { @suspects -= run } else { @stride = 2 * run }
+  } else {
+    @suspects = run
   }
 
   if @suspects == 1 {

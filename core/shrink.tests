@@ -1,11 +1,11 @@
 data Outcome { members: List<Size>, questions: Int }
 
-// Shrinks the numbers below `size`, where a subset is inconsistent if it has all of some clash.
+// Shrinks the numbers below `size`, where a subset explains if it has all of some clash.
 fn shrunk(size: Size, clashes: [List<Size>]) -> Outcome {
   var shrink = Shrink.new(List.filled_by(size, i => Size(i))), questions = 0
   while not shrink.is_minimal() {
     trial = Set.of(shrink.trial())
-    shrink.answer(not clashes.any(clash => clash.all(member => trial.has(member))))
+    shrink.answer(clashes.any(clash => clash.all(member => trial.has(member))))
     questions += 1
   }
 

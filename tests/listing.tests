@@ -1,9 +1,10 @@
-import conflicts { Search }
+import conflicts { Kind, Search }
 import ./model { Listing, by_trying_every_subset, mask_of, monotone_tables, numbers_below }
 
 // Runs a search to its end. The lists are sorted, and keep any repeats.
-fn by_searching(size: Size, is_consistent: fn(Int) -> Bool) -> Listing {
-  var search = Search.new(numbers_below(size)), listing = Listing { clashes: [], repairs: [] }
+fn by_searching(size: Size, favor: Kind, is_consistent: fn(Int) -> Bool) -> Listing {
+  var search = Search.new(numbers_below(size), favor)
+  var listing = Listing { clashes: [], repairs: [] }
   while search.next(subset => is_consistent(mask_of(subset))) is some(found) {
     match found.kind {
       :clash => listing.clashes.push(mask_of(found.members))
@@ -15,9 +16,12 @@ fn by_searching(size: Size, is_consistent: fn(Int) -> Bool) -> Listing {
 }
 
 fn expect_the_right_listing(size: Size, is_consistent: fn(Int) -> Bool) {
-  listing = by_searching(size, is_consistent)
-  expect listing == by_trying_every_subset(size, is_consistent)
-  expect listing.repairs.all(repair => listing.clashes.all(clash => repair & clash != 0))
+  expected = by_trying_every_subset(size, is_consistent)
+  for favor in Kind.all {
+    listing = by_searching(size, favor, is_consistent)
+    expect listing == expected
+    expect listing.repairs.all(repair => listing.clashes.all(clash => repair & clash != 0))
+  }
 }
 
 test "every monotone check on up to five requirements gets what trying every subset finds" {
@@ -45,7 +49,7 @@ test "so do subsets that have to fit in a budget" (costs: [u8; 10], percent: u8)
 test "a check that isn't monotone still lets the search end, with no repeats" (
   answers: [Bool; 64],
 ) {
-  listing = by_searching(6, subset => answers[subset])
+  listing = by_searching(6, each(Kind.all), subset => answers[subset])
   expect Set.of(listing.clashes).size == listing.clashes.size
   expect Set.of(listing.repairs).size == listing.repairs.size
 }
