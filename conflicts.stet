@@ -20,6 +20,8 @@ pub data Explanation<T: Owned> {
   positions: List<Size>,
 }
 
+pub type Progress<T: Owned> = found(Explanation<T>) | paused | finished
+
 // A search that's under way. It's a plain value, so you can keep it for later, or copy it.
 pub type Search<T: Owned + Copy> { pub readonly requirements: List<T>, explorer: Explorer }
 
@@ -41,18 +43,47 @@ pub fn Search.next<T: Owned + Copy, E>(
   edit self,
   is_consistent: fn([T]) -> Bool fails E,
 ) -> Explanation<T>? fails E {
-  loop {
-    match @explorer.need() {
-      :nothing => return none
-      :work => @explorer.work()
-      :check => {
-        answer = is_consistent(@members_at(@explorer.question()))
-        if @explorer.answer(answer) is some(found) {
-          members = @members_at(found.positions)
-          return Explanation { kind: found.kind, members, positions: found.positions }
-        }
-      }
-    }
+  while not @is_finished() {
+    if @step(is_consistent) is some(found) { return found }
+  }
+
+  none
+}
+
+// Like `next`, but it pauses if it hasn't found an explanation after `max_steps` steps. A step is
+// one call of the check, or one move through what the search remembers. A pause loses no work, so
+// any budget above 0 gets to the end if you keep calling.
+pub fn Search.next_within<T: Owned + Copy, E>(
+  edit self,
+  max_steps: Size,
+  is_consistent: fn([T]) -> Bool fails E,
+) -> Progress<T> fails E {
+  for _ in 0..max_steps {
+    if @is_finished() { break }
+    if @step(is_consistent) is some(found) { return :found(found) }
+  }
+
+  if @is_finished() { :finished } else { :paused }
+}
+
+fn Search.is_finished(self) -> Bool { @explorer.need() == :nothing }
+
+fn Search.step<T: Owned + Copy, E>(
+  edit self,
+  is_consistent: fn([T]) -> Bool fails E,
+) -> Explanation<T>? fails E {
+  if @explorer.need() == :work {
+    @explorer.work()
+    return none
+  }
+
+  // Nothing changes until the check has answered, so its failure can't spoil the search.
+  answer = is_consistent(@members_at(@explorer.question()))
+  found = try @explorer.answer(answer)
+  Explanation {
+    kind: found.kind,
+    members: @members_at(found.positions),
+    positions: found.positions,
   }
 }
 

@@ -1,0 +1,99 @@
+import conflicts { Explanation, Kind, Search }
+
+// All that a caller can see of a run.
+data Transcript { asked: List<List<u8>> = [], found: List<Explanation<u8>> = [] }
+data Unavailable {}
+
+fn fits(costs: [u8]) -> Bool { costs.sum(cost => Int(cost)) <= 300 }
+
+fn Transcript.ask(edit self, costs: [u8]) -> Bool {
+  @asked.push(copy costs)
+  fits(costs)
+}
+
+fn finish(edit search: Search<u8>, edit transcript: Transcript) {
+  while search.next(subset => transcript.ask(subset)) is some(found) {
+    transcript.found.push(found)
+  }
+}
+
+fn uninterrupted(costs: List<u8>, favor: Kind) -> Transcript {
+  var search = Search.new(costs, favor), transcript = Transcript {}
+  finish(edit search, edit transcript)
+  transcript
+}
+
+type Costs = List<u8> where it.size <= 8
+type Few = Int where 0 <= it <= 6
+type Call = budget(Few) | fail_after(Few) | finish_a_copy
+
+test "pauses, failures and copies change no question or answer" (
+  costs: Costs,
+  favor: Kind,
+  calls: List<Call>,
+) {
+  expected = uninterrupted(costs, favor)
+  var search = Search.new(costs, favor), transcript = Transcript {}
+  for call in calls {
+    before = transcript.asked.size
+    match call {
+      :budget(steps) => {
+        match search.next_within(steps, subset => transcript.ask(subset)) {
+          :found(found) => transcript.found.push(found)
+          :finished => expect transcript == expected
+          :paused => {}
+        }
+
+        expect transcript.asked.size - before <= steps
+      }
+      :fail_after(checks) => {
+        outcome = search.next(subset => {
+          if transcript.asked.size - before == checks { fail Unavailable {} }
+          transcript.ask(subset)
+        }) catch Unavailable(_) {
+          continue
+        }
+
+        if outcome is some(found) { transcript.found.push(found) }
+      }
+      :finish_a_copy => {
+        var fork = copy search, fork_transcript = copy transcript
+        finish(edit fork, edit fork_transcript)
+        expect fork_transcript == expected
+      }
+    }
+  }
+
+  finish(edit search, edit transcript)
+  expect transcript == expected
+}
+
+test "one step at a time gets to the end" {
+  costs: List<u8> = [120, 90, 200, 150, 60, 250]
+  favor = each(Kind.all)
+  var search = Search.new(costs, favor), transcript = Transcript {}
+  loop {
+    match search.next_within(1, subset => transcript.ask(subset)) {
+      :found(found) => transcript.found.push(found)
+      :paused => {}
+      :finished => break
+    }
+  }
+
+  expect transcript == uninterrupted(costs, favor)
+  expect search.next_within(0, fits) is :finished
+}
+
+test "a budget of 0 checks nothing" {
+  var search = Search<u8>.new([200, 200])
+  expect search.next_within(0, _ => panic("it was checked")) is :paused
+}
+
+fn unavailable(_costs: [u8]) -> Bool { fail Unavailable {} }
+
+test "the check's own failure reaches the caller" {
+  var search = Search<u8>.new([200, 200])
+  expect search.next(unavailable) fails Unavailable {}
+  expect search.next_within(5, unavailable) fails Unavailable {}
+  expect search.next(fits)?.positions == [0, 1]
+}
