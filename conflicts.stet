@@ -8,9 +8,10 @@
 pub module
 
 import ./core/explorer { Explorer }
+import ./core/meaning
 
 // Either `:clash` or `:repair`.
-pub type Kind = explorer.Kind
+pub type Kind = meaning.Kind
 
 pub data Explanation<T: Owned> {
   kind: Kind,

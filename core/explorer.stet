@@ -9,14 +9,9 @@
 // repairs, the same search runs with the two kinds swapped. It shrinks a set to drop, and proposes
 // clashes.
 
+import ./meaning { Kind }
 import ./shrink { Shrink }
 import ./walk { Walk }
-
-pub type Kind = clash | repair
-
-fn Kind.other(self) -> Kind {
-  if self == :clash { :repair } else { :clash }
-}
 
 // The positions are in ascending order.
 pub data Finding { kind: Kind, positions: List<Size> }

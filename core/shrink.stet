@@ -7,6 +7,9 @@
 // question for each halving of the set, and a set that's nearly minimal takes about one for each
 // member.
 
+import ./meaning { Check, Kind, supersets_explain }
+import ./sets { is_ascending, is_subset, minus }
+
 pub type Shrink {
   // These always explain.
   pub readonly members: List<Size>,
@@ -18,13 +21,42 @@ pub type Shrink {
   // How many to try removing when there are no suspects.
   stride: Size,
 }
+  claim @suspects <= @unsettled <= @members.size and @suspects != 1 and @stride >= 1
+  claim is_ascending(@members)
+
+// What the comments on the fields say is true of this check.
+pub spec fn Shrink.agrees_with(self, check: Check, kind: Kind) -> Bool {
+  check.explains(kind, @members)
+    and (every i in @unsettled..@members.size {
+      not check.explains(kind, minus(@members, @members[i]))
+    })
+    and (@suspects == 0 or not check.explains(kind, without_run(@members, @unsettled, @suspects)))
+}
+
+spec fn without_run(members: [Int], end: Int, count: Int) -> [Int] {
+  require 0 <= count <= end <= members.size
+
+  members[..end - count] + members[end..]
+}
 
 pub fn Shrink.new(take members: List<Size>) -> Shrink {
+  proved require is_ascending(members)
+  claim result.members == old members
+  claim every check: Check, kind: Kind {
+    if check.explains(kind, old members) { result.agrees_with(check, kind) }
+  }
+
   size = members.size
   Shrink { members, unsettled: size, suspects: 0, stride: max(size / 2, 1) }
 }
 
-pub fn Shrink.is_minimal(self) -> Bool { @unsettled == 0 }
+pub fn Shrink.is_minimal(self) -> Bool {
+  claim every check: Check, kind: Kind {
+    if result and @agrees_with(check, kind) { check.explains_minimally(kind, @members) }
+  }
+
+  @unsettled == 0
+}
 
 // The subset to ask about next.
 pub fn Shrink.trial(self) -> List<Size> { @members[..@unsettled - @run()] + @members[@unsettled..] }
@@ -32,6 +64,13 @@ pub fn Shrink.trial(self) -> List<Size> { @members[..@unsettled - @run()] + @mem
 // Takes the answer to whether `trial()` explains.
 pub fn Shrink.answer(edit self, explains: Bool) {
   require not @is_minimal()
+  claim is_subset(@members, old @members)
+  claim every check: Check, kind: Kind {
+    if (old self).agrees_with(check, kind)
+        and explains == check.explains(kind, (old self).trial()) {
+      @agrees_with(check, kind)
+    }
+  }
 
   run = @run()
   if explains {

@@ -1,0 +1,46 @@
+// What clashes and repairs are. The claims are written in terms of `Check`, which the search never
+// uses.
+
+import ./sets { complement, is_subset, minus }
+
+pub type Kind = clash | repair
+
+pub fn Kind.other(self) -> Kind {
+  if self == :clash { :repair } else { :clash }
+}
+
+// A monotone check on the positions below `size`. It allows a subset unless that has all of some
+// forbidden set. Every monotone check is one of these, since it can forbid each set that it
+// refuses.
+pub data Check { size: Size, forbidden: List<List<Size>> }
+
+pub spec fn Check.allows(self, subset: [Int]) -> Bool {
+  opaque
+  every set in @forbidden { not is_subset(set, subset) }
+}
+
+// Whether a set is a clash or a repair, though it may not be a minimal one.
+pub spec fn Check.explains(self, kind: Kind, set: [Int]) -> Bool {
+  opaque
+  match kind {
+    :clash => not @allows(set)
+    :repair => @allows(complement(set, @size))
+  }
+}
+
+// Whether it's one that has no needless member.
+pub spec fn Check.explains_minimally(self, kind: Kind, set: [Int]) -> Bool {
+  @explains(kind, set) and every member in set { not @explains(kind, minus(set, member)) }
+}
+
+pub proof fn subsets_are_allowed(check: Check, small: [Int], large: [Int]) {
+  claim if is_subset(small, large) and check.allows(large) { check.allows(small) }
+}
+
+pub proof fn supersets_explain(check: Check, kind: Kind, small: [Int], large: [Int]) {
+  about check.explains(kind, small), check.explains(kind, large)
+  claim if is_subset(small, large) and check.explains(kind, small) { check.explains(kind, large) }
+
+  subsets_are_allowed(check, small, large)
+  subsets_are_allowed(check, complement(large, check.size), complement(small, check.size))
+}
