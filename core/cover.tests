@@ -2,7 +2,7 @@ type Element = Int where 0 <= it < 6
 type Step = add(List<Element>) | push(Element) | pop
 
 // The model works everything out afresh from the sets and the chosen elements.
-fn are_all_needed(sets: [List<Size>], chosen: [Size]) -> Bool {
+fn each_hits_alone(sets: [List<Size>], chosen: [Size]) -> Bool {
   chosen.all(element => sets.any(set => set.has(element) and chosen.count(c => set.has(c)) == 1))
 }
 
@@ -26,7 +26,7 @@ test "it agrees with counting each set's hits afresh" (steps: List<Step>) {
     ids = List.filled_by(sets.size, id => Size(id))
     expect cover.unhit.sorted() == ids.filter(id => not sets[id].any(e => chosen.has(e)))
     for element in 0..6 {
-      expect cover.can_push(element) == are_all_needed(sets, chosen + [Size(element)])
+      expect cover.can_push(element) == each_hits_alone(sets, chosen + [Size(element)])
     }
   }
 }

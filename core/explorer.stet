@@ -10,6 +10,7 @@
 // clashes.
 
 import ./meaning { Kind }
+import ./sets { is_ascending, meets }
 import ./shrink { Shrink }
 import ./walk { Walk }
 
@@ -20,6 +21,11 @@ pub type Need = check | work | nothing
 
 // It shrinks explanations of the favored kind, and the walk proposes those of the other.
 pub type Explorer { size: Size, favor: Kind, walk: Walk, shrink: Shrink? }
+  claim if @shrink is some(shrink) {
+    @walk.state == :proposing
+      and not shrink.is_minimal()
+      and not meets(@walk.proposal(), shrink.members)
+  }
 
 pub fn Explorer.new(size: Size, favor: Kind) -> Explorer {
   Explorer { size, favor, walk: Walk.new(size), shrink: none }
@@ -76,11 +82,23 @@ pub fn Explorer.answer(edit self, is_consistent: Bool) -> Finding? {
 
 // The other positions below `size`, in ascending order.
 fn all_but(positions: [Size], size: Size) -> List<Size> {
+  claim is_ascending(result)
+  claim every x in result { x < size and not positions.has(x) }
+  claim every x in 0..size { positions.has(x) or result.has(x) }
+
   var is_left_out = List.filled(size, false)
-  for position in positions { is_left_out[position] = true }
+  for position in positions {
+    invariant every x, flag in is_left_out {
+      if flag { positions.has(x) }
+    }
+
+    is_left_out[position] = true
+  }
 
   var others = List<Size>()
   for position in 0..size {
+    invariant every x in 0..position { is_left_out[x] or others.has(x) }
+
     if not is_left_out[position] { others.push(position) }
   }
 

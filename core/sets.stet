@@ -4,6 +4,11 @@ pub spec fn is_subset(a: [Int], b: [Int]) -> Bool {
   every x in a { b.has(x) }
 }
 
+// Whether two sets share a member.
+pub spec fn meets(a: [Int], b: [Int]) -> Bool {
+  any x in a { b.has(x) }
+}
+
 pub spec fn is_ascending(set: [Int]) -> Bool {
   every j in 0..set.size {
     every i in 0..j { set[i] < set[j] }

@@ -11,6 +11,7 @@
 // element can be skipped for good, even though a set that's learned later might have needed it.
 
 import ./cover { Cover }
+import ./sets { meets }
 
 pub type State = proposing | moving | finished
 
@@ -48,6 +49,7 @@ pub fn Walk.accept(edit self) {
 // Adds a set to the family. It has to be one that the proposal misses.
 pub fn Walk.reject(edit self, take missed: List<Size>) {
   require @state == :proposing
+  proved require not meets(@proposal(), missed)
 
   bar_all(edit @barred, edit @is_barred, missed)
   @cover.add(missed)
