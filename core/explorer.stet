@@ -10,7 +10,7 @@
 // clashes.
 
 import ./meaning { Kind }
-import ./sets { is_ascending, meets }
+import ./sets { is_ascending, is_below, meets }
 import ./shrink { Shrink }
 import ./walk { Walk }
 
@@ -21,6 +21,8 @@ pub type Need = check | work | nothing
 
 // It shrinks explanations of the favored kind, and the walk proposes those of the other.
 pub type Explorer { size: Size, favor: Kind, walk: Walk, shrink: Shrink? }
+  claim @walk.size() == @size
+  claim if @shrink is some(shrink) { is_below(shrink.members, @size) }
   claim if @shrink is some(shrink) {
     @walk.state == :proposing
       and not shrink.is_minimal()
@@ -64,8 +66,7 @@ pub fn Explorer.answer(edit self, is_consistent: Bool) -> Finding? {
   if edit @shrink is some(shrink) {
     shrink.answer(explains)
   } else if not explains {
-    @walk.accept()
-    return Finding { kind: @favor.other(), positions: @walk.proposal().sorted() }
+    return Finding { kind: @favor.other(), positions: @walk.accept() }
   } else {
     @shrink = Shrink.new(all_but(@walk.proposal(), @size))
   }

@@ -22,6 +22,7 @@ pub spec fn is_below(set: [Int], size: Int) -> Bool {
 pub spec fn minus(set: [Int], member: Int) -> [Int] {
   claim every x in result { set.has(x) and x != member }
   claim every x in set { x == member or result.has(x) }
+  claim result.size <= set.size
 
   set.filter(x => x != member)
 }

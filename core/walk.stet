@@ -10,8 +10,8 @@
 // lifted. So a subset always comes before its supersets. That order is why a branch with a needless
 // element can be skipped for good, even though a set that's learned later might have needed it.
 
-import ./cover { Cover }
-import ./sets { meets }
+import ./cover { Cover, are_all_needed, is_needed }
+import ./sets { is_ascending, is_below, is_subset, meets, minus }
 
 pub type State = proposing | moving | finished
 
@@ -24,32 +24,69 @@ pub type Walk {
   is_barred: List<Bool>,
   // For each chosen element, how many were barred when it was chosen.
   bars_below: List<Size>,
+  pub readonly accepted: ProofOnly<List<List<Size>>>,
 }
+  claim mirrors(@is_barred, @barred) and not meets(@cover.chosen, @barred)
+  claim is_below(@cover.chosen, @is_barred.size)
+  claim every set in @cover.sets { is_below(set, @is_barred.size) }
+  claim @bars_below.size == @cover.chosen.size and never_falls(@bars_below, @barred.size)
+  claim if @state == :proposing { @cover.unhit.is_empty() }
+  claim if @state == :finished { @barred.is_empty() }
+  // The walk never comes back to what it accepted.
+  claim every set in @accepted {
+    is_behind(set, @cover.chosen, @bars_below, @barred)
+      or (@state != :proposing and not meets(@barred, set))
+  }
+  // It leaves no new hitting set behind.
+  claim every set: List<Size> {
+    if is_new(set, @cover.sets, @accepted) {
+      not is_behind(set, @cover.chosen, @bars_below, @barred)
+        and (@state == :proposing or meets(@barred, set))
+    }
+  }
+
+pub spec fn Walk.size(self) -> Int { @is_barred.size }
+
+pub spec fn Walk.family(self) -> [List<Size>] { @cover.sets }
 
 // Starts a walk whose elements are the numbers below `size`. It first proposes the empty set.
 pub fn Walk.new(size: Size) -> Walk {
+  claim result.size() == size and result.state == :proposing
+  claim result.family().size == 0 and result.accepted.size == 0
+
   Walk {
     state: :proposing,
     cover: Cover.new(),
     barred: [],
     is_barred: List.filled(size, false),
     bars_below: [],
+    accepted: proof_only([]),
   }
 }
 
 // The proposed hitting set, in no particular order.
 pub fn Walk.proposal(self) -> [Size] { @cover.chosen }
 
-pub fn Walk.accept(edit self) {
+// Returns the proposal in ascending order.
+pub fn Walk.accept(edit self) -> List<Size> {
   require @state == :proposing
+  claim is_ascending(result)
+  claim is_subset(result, (old self).proposal()) and is_subset((old self).proposal(), result)
+  claim @accepted == old @accepted + [result] and not (old @accepted).has(result)
+  claim @family() == (old self).family() and @size() == (old self).size()
 
+  proposal = @cover.chosen.sorted()
+  @accepted = proof_only(@accepted + [proposal])
   @state = :moving
+  proposal
 }
 
 // Adds a set to the family. It has to be one that the proposal misses.
 pub fn Walk.reject(edit self, take missed: List<Size>) {
   require @state == :proposing
-  proved require not meets(@proposal(), missed)
+  proved require not meets(@proposal(), missed) and is_below(missed, @size())
+  claim @family() == (old self).family() + [old missed] and not (old self).family().has(old missed)
+  claim @accepted == old @accepted and @size() == (old self).size()
 
   bar_all(edit @barred, edit @is_barred, missed)
   @cover.add(missed)
@@ -59,6 +96,8 @@ pub fn Walk.reject(edit self, take missed: List<Size>) {
 // Moves to the next branch, which may or may not end in a proposal.
 pub fn Walk.advance(edit self) {
   require @state == :moving
+  claim @family() == (old self).family() and @accepted == old @accepted
+  claim @size() == (old self).size()
 
   element = @barred.pop() else {
     @state = :finished
@@ -67,11 +106,37 @@ pub fn Walk.advance(edit self) {
 
   @is_barred[element] = false
   while @bars_below.last() is some(bars) and bars > @barred.size {
+    invariant @cover.sets == old @cover.sets and @bars_below.size == @cover.chosen.size
+    invariant @cover.chosen.is_prefix_of(old @cover.chosen)
+    invariant @bars_below.is_prefix_of(old @bars_below)
+    invariant every level in @bars_below.size..old @bars_below.size {
+      (old @bars_below)[level] > @barred.size
+    }
+
     _ = @bars_below.pop()
     @cover.pop()
   }
 
-  if not @cover.can_push(element) { return }
+  spec chosen = @cover.chosen + [element]
+  spec bars_below = @bars_below + [@barred.size]
+  prove every set in @accepted { is_behind(set, chosen, bars_below, @barred) }
+  prove every set: List<Size> {
+    if is_new(set, @cover.sets, @accepted) { not is_behind(set, chosen, bars_below, @barred) }
+  }
+
+  prove is_distinct(@cover.chosen) and not @cover.chosen.has(element)
+  prove is_distinct(chosen)
+  if not @cover.can_push(element) {
+    prove not are_all_needed(@cover.sets, chosen)
+    prove every set: List<Size> {
+      if is_new(set, @cover.sets, @accepted) { meets(@barred, set) }
+    } by {
+      skipping_loses_nothing(set, @cover.sets, @accepted, chosen, bars_below, @barred)
+    }
+
+    return
+  }
+
   @cover.push(element)
   @bars_below.push(@barred.size)
 
@@ -84,10 +149,100 @@ pub fn Walk.advance(edit self) {
 }
 
 fn bar_all(edit barred: List<Size>, edit is_barred: List<Bool>, set: [Size]) {
-  for element in set {
+  proved require mirrors(is_barred, barred) and is_below(set, is_barred.size)
+  claim mirrors(is_barred, barred) and is_barred.size == old is_barred.size
+  claim (old barred).is_prefix_of(barred) and is_subset(set, barred)
+  claim every element in barred { (old barred).has(element) or set.has(element) }
+
+  for at, element in set {
+    invariant mirrors(is_barred, barred) and is_barred.size == old is_barred.size
+    invariant (old barred).is_prefix_of(barred) and is_subset(set[..at], barred)
+    invariant every other in barred { (old barred).has(other) or set.has(other) }
+
     if not is_barred[element] {
       is_barred[element] = true
       barred.push(element)
     }
+  }
+}
+
+pub spec fn hits_all(set: [Int], family: [List<Size>]) -> Bool {
+  every other in family { meets(set, other) }
+}
+
+// Whether a set is a hitting set that has none of the accepted ones inside it.
+pub spec fn is_new(set: [Int], family: [List<Size>], accepted: [List<Size>]) -> Bool {
+  hits_all(set, family) and every other in accepted { not is_subset(other, set) }
+}
+
+// Whether a set belongs to an earlier branch than the current one.
+spec fn is_behind(set: [Int], chosen: [Int], bars_below: [Int], barred: [Int]) -> Bool {
+  any level in 0..min(chosen.size, bars_below.size) {
+    not set.has(chosen[level])
+      and every i in 0..min(bars_below[level], barred.size) { not set.has(barred[i]) }
+  }
+}
+
+// Whether the flags mark just the listed elements, and none is listed twice.
+spec fn mirrors(flags: [Bool], elements: [Int]) -> Bool {
+  (every element in elements { 0 <= element < flags.size and flags[element] })
+    and (every element in 0..flags.size {
+      if flags[element] { elements.has(element) }
+    })
+    and is_distinct(elements)
+}
+
+spec fn is_distinct(elements: [Int]) -> Bool {
+  every j in 0..elements.size {
+    every i in 0..j { elements[i] != elements[j] }
+  }
+}
+
+spec fn never_falls(counts: [Int], limit: Int) -> Bool {
+  every j in 0..counts.size {
+    counts[j] <= limit and every i in 0..j { counts[i] <= counts[j] }
+  }
+}
+
+// If a chosen element is needless, a new hitting set in this branch would still be one without it.
+// But then it would belong to an earlier branch, and those have none left.
+proof fn skipping_loses_nothing(
+  set: List<Size>,
+  family: [List<Size>],
+  accepted: [List<Size>],
+  chosen: [Size],
+  bars_below: [Size],
+  barred: [Size],
+) {
+  require set.size <= Size.max_items()
+  require chosen.size == bars_below.size and is_distinct(chosen)
+  require not are_all_needed(family, chosen)
+  require every other: List<Size> {
+    if is_new(other, family, accepted) { not is_behind(other, chosen, bars_below, barred) }
+  }
+
+  claim if is_new(set, family, accepted) { meets(barred, set) }
+
+  if is_new(set, family, accepted) and not meets(barred, set) {
+    prove not is_behind(set, chosen, bars_below, barred)
+    prove every level in 0..chosen.size { set.has(chosen[level]) }
+    prove every level in 0..chosen.size { is_needed(family, chosen, level) } by {
+      smaller = minus(set, chosen[level])
+      prove is_behind(smaller, chosen, bars_below, barred)
+      prove not is_new(smaller, family, accepted)
+      prove not hits_all(smaller, family)
+    }
+  }
+}
+
+// What a walk's state says about its family.
+pub proof fn what_is_known(walk: Walk) {
+  claim is_below(walk.proposal(), walk.size())
+  claim if walk.state == :proposing {
+    hits_all(walk.proposal(), walk.family()) and are_all_needed(walk.family(), walk.proposal())
+  }
+
+  claim if walk.state == :finished {
+    every set: List<Size> { not is_new(set, walk.family(), walk.accepted) }
   }
 }

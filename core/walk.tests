@@ -6,12 +6,11 @@ fn hitting_sets(size: Size, family: [List<Size>]) -> List<List<Size>> {
       :moving => walk.advance()
       :finished => return accepted.sorted()
       :proposing => {
-        proposal = walk.proposal().sorted()
+        proposal = walk.proposal()
         if family.first_where(set => not set.any(e => proposal.has(e))) is some(missed) {
           walk.reject(missed)
         } else {
-          accepted.push(proposal)
-          walk.accept()
+          accepted.push(walk.accept())
         }
       }
     }
