@@ -9,10 +9,12 @@
 // repairs, the same search runs with the two kinds swapped. It shrinks a set to drop, and proposes
 // clashes.
 
-import ./meaning { Kind }
-import ./sets { is_ascending, is_below, meets }
+import ./meaning {
+  Check, Kind, kinds_are_dual, nothing_is_smaller, opposite_kinds_meet, supersets_explain,
+}
+import ./sets { complement, is_ascending, is_below, is_subset, meets, minus }
 import ./shrink { Shrink }
-import ./walk { Walk }
+import ./walk { Walk, hits_all, is_new, less_would_miss, what_is_known }
 
 // The positions are in ascending order.
 pub data Finding { kind: Kind, positions: List<Size> }
@@ -22,6 +24,8 @@ pub type Need = check | work | nothing
 // It shrinks explanations of the favored kind, and the walk proposes those of the other.
 pub type Explorer { size: Size, favor: Kind, walk: Walk, shrink: Shrink? }
   claim @walk.size() == @size
+  claim every set in @walk.family() { is_ascending(set) and is_below(set, @size) }
+  claim every set in @walk.accepted { is_ascending(set) and is_below(set, @size) }
   claim if @shrink is some(shrink) { is_below(shrink.members, @size) }
   claim if @shrink is some(shrink) {
     @walk.state == :proposing
@@ -29,7 +33,25 @@ pub type Explorer { size: Size, favor: Kind, walk: Walk, shrink: Shrink? }
       and not meets(@walk.proposal(), shrink.members)
   }
 
+// The explanations of one kind that `answer` has returned.
+pub spec fn Explorer.listed(self, kind: Kind) -> [List<Size>] {
+  if kind == @favor { @walk.family() } else { @walk.accepted }
+}
+
+// Whether all that it has concluded is true of this check.
+pub spec fn Explorer.agrees_with(self, check: Check) -> Bool {
+  check.size == @size
+    and (every set in @walk.family() { check.explains_minimally(@favor, set) })
+    and (every set in @walk.accepted { check.explains_minimally(@favor.other(), set) })
+    and if @shrink is some(shrink) { shrink.agrees_with(check, @favor) } else { true }
+}
+
 pub fn Explorer.new(size: Size, favor: Kind) -> Explorer {
+  claim every kind: Kind { result.listed(kind).size == 0 }
+  claim every check: Check {
+    if check.size == size { result.agrees_with(check) }
+  }
+
   Explorer { size, favor, walk: Walk.new(size), shrink: none }
 }
 
@@ -44,31 +66,81 @@ pub fn Explorer.need(self) -> Need {
 
 pub fn Explorer.work(edit self) {
   require @need() == :work
+  claim every kind: Kind { @listed(kind) == (old self).listed(kind) }
+  claim every check: Check {
+    if (old self).agrees_with(check) { @agrees_with(check) }
+  }
 
   @walk.advance()
 }
 
 // The positions of the subset to check, in ascending order.
 pub fn Explorer.question(self) -> List<Size> {
-  subject = if @shrink is some(shrink) { shrink.trial() } else { all_but(@walk.proposal(), @size) }
+  claim is_ascending(result) and is_below(result, @size)
+  claim every check: Check {
+    if check.size == @size {
+      check.allows(result) == (check.explains(@favor, @subject()) == (@favor == :repair))
+    }
+  }
+
+  subject = @subject()
   match @favor {
     :clash => subject
-    :repair => all_but(subject, @size)
+    :repair => {
+      rest = all_but(subject, @size)
+      prove every check: Check {
+        if check.size == @size { check.explains(:repair, subject) == check.allows(rest) }
+      } by {
+        kinds_are_dual(check, :repair, subject, rest)
+      }
+
+      rest
+    }
   }
+}
+
+// The set that may be an explanation of the favored kind.
+fn Explorer.subject(self) -> List<Size> {
+  claim is_ascending(result) and is_below(result, @size)
+
+  if @shrink is some(shrink) { shrink.trial() } else { all_but(@walk.proposal(), @size) }
 }
 
 // Takes the answer to `question()`, and returns the explanation that it completes, if any.
 pub fn Explorer.answer(edit self, is_consistent: Bool) -> Finding? {
   require @need() == :check
+  claim every kind: Kind {
+    if result is some(found) and found.kind == kind {
+      @listed(kind) == (old self).listed(kind) + [found.positions]
+        and not (old self).listed(kind).has(found.positions)
+    } else {
+      @listed(kind) == (old self).listed(kind)
+    }
+  }
+
+  claim every check: Check {
+    if (old self).agrees_with(check) and is_consistent == check.allows((old self).question()) {
+      @agrees_with(check)
+    }
+  }
 
   // Whether the question's subject is an explanation of the favored kind, though maybe not minimal.
   explains = is_consistent == (@favor == :repair)
   if edit @shrink is some(shrink) {
     shrink.answer(explains)
   } else if not explains {
-    return Finding { kind: @favor.other(), positions: @walk.accept() }
+    positions = @walk.accept()
+    prove every check: Check {
+      if (old self).agrees_with(check) and not check.explains(@favor, (old self).subject()) {
+        check.explains_minimally(@favor.other(), positions)
+      }
+    } by {
+      proposal_is_minimal(check, @favor, old @walk, (old self).subject(), positions)
+    }
+
+    return Finding { kind: @favor.other(), positions }
   } else {
-    @shrink = Shrink.new(all_but(@walk.proposal(), @size))
+    @shrink = Shrink.new(@subject())
   }
 
   if @shrink is some(shrink) and shrink.is_minimal() {
@@ -104,4 +176,77 @@ fn all_but(positions: [Size], size: Size) -> List<Size> {
   }
 
   others
+}
+
+// Each element of a proposal is all that hits some known explanation, so none of them is needless.
+proof fn proposal_is_minimal(check: Check, kind: Kind, walk: Walk, rest: [Size], proposal: [Size]) {
+  require walk.state == :proposing
+  require is_subset(proposal, walk.proposal()) and is_subset(walk.proposal(), proposal)
+  require is_below(rest, walk.size())
+  require every x in 0..walk.size() { rest.has(x) != walk.proposal().has(x) }
+  claim if check.size == walk.size()
+      and not check.explains(kind, rest)
+      and (every set in walk.family() { check.explains(kind, set) }) {
+    check.explains_minimally(kind.other(), proposal)
+  }
+
+  if check.size == walk.size() and (every set in walk.family() { check.explains(kind, set) }) {
+    what_is_known(walk)
+    kinds_are_dual(check, kind, rest, proposal)
+    prove every member in proposal {
+      not check.explains(kind.other(), minus(proposal, member))
+    } by {
+      less_would_miss(walk, minus(proposal, member), member)
+      if walk.family().first_where(set => not meets(minus(proposal, member), set)) is some(set) {
+        opposite_kinds_meet(check, kind, set, minus(proposal, member))
+      }
+    }
+  }
+}
+
+pub proof fn what_is_listed(explorer: Explorer, check: Check, kind: Kind) {
+  require explorer.agrees_with(check)
+  claim every set in explorer.listed(kind) {
+    is_ascending(set) and is_below(set, check.size) and check.explains_minimally(kind, set)
+  }
+}
+
+// Once the search is over, every minimal explanation has been listed.
+pub proof fn nothing_is_missed(explorer: Explorer, check: Check, kind: Kind, set: List<Size>) {
+  require explorer.agrees_with(check) and explorer.need() == :nothing
+  require set.size <= Size.max_items() and check.size <= Size.max_items()
+  claim if is_ascending(set) and is_below(set, check.size) and check.explains_minimally(kind, set) {
+    explorer.listed(kind).has(set)
+  }
+
+  if is_ascending(set) and is_below(set, check.size) and check.explains_minimally(kind, set) {
+    one_is_inside(explorer, check, kind, set)
+    if explorer.listed(kind).first_where(known => is_subset(known, set)) is some(known) {
+      nothing_is_smaller(check, kind, known, set)
+      same_members_sorted(known, set, (a, b) => a < b)
+    }
+  }
+}
+
+proof fn one_is_inside(explorer: Explorer, check: Check, kind: Kind, set: List<Size>) {
+  require explorer.agrees_with(check) and explorer.need() == :nothing
+  require set.size <= Size.max_items() and check.size <= Size.max_items()
+  require is_below(set, check.size) and check.explains(kind, set)
+  claim any known in explorer.listed(kind) { is_subset(known, set) }
+
+  walk = explorer.walk
+  what_is_known(walk)
+  if kind == explorer.favor {
+    // The rest would be a new hitting set, unless it misses a known set, which is then in this one.
+    rest = complement(set, check.size)
+    kinds_are_dual(check, kind, set, rest)
+    prove not is_new(rest, walk.family(), walk.accepted)
+    prove not hits_all(rest, walk.family())
+  } else {
+    prove every known in walk.family() { meets(set, known) } by {
+      opposite_kinds_meet(check, explorer.favor, known, set)
+    }
+
+    prove not is_new(set, walk.family(), walk.accepted)
+  }
 }

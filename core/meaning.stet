@@ -1,7 +1,7 @@
 // What clashes and repairs are. The claims are written in terms of `Check`, which the search never
 // uses.
 
-import ./sets { complement, is_subset, minus }
+import ./sets { complement, is_below, is_subset, meets, minus }
 
 pub type Kind = clash | repair
 
@@ -43,4 +43,36 @@ pub proof fn supersets_explain(check: Check, kind: Kind, small: [Int], large: [I
 
   subsets_are_allowed(check, small, large)
   subsets_are_allowed(check, complement(large, check.size), complement(small, check.size))
+}
+
+// A set is one kind of explanation just when the rest aren't the other kind.
+pub proof fn kinds_are_dual(check: Check, kind: Kind, set: [Int], rest: [Int]) {
+  require is_below(set, check.size) and is_below(rest, check.size)
+  require every x in 0..check.size { set.has(x) != rest.has(x) }
+  claim check.explains(kind, set) != check.explains(kind.other(), rest)
+  claim check.explains(:repair, set) == check.allows(rest)
+
+  subsets_are_allowed(check, rest, complement(set, check.size))
+  subsets_are_allowed(check, complement(set, check.size), rest)
+  subsets_are_allowed(check, set, complement(rest, check.size))
+  subsets_are_allowed(check, complement(rest, check.size), set)
+}
+
+pub proof fn opposite_kinds_meet(check: Check, kind: Kind, set: [Int], opposite: [Int]) {
+  require is_below(set, check.size) and is_below(opposite, check.size)
+  claim if check.explains(kind, set) and check.explains(kind.other(), opposite) {
+    meets(opposite, set)
+  }
+
+  kinds_are_dual(check, kind, complement(opposite, check.size), opposite)
+  supersets_explain(check, kind, set, complement(opposite, check.size))
+}
+
+// A minimal explanation has no other of its kind inside it.
+pub proof fn nothing_is_smaller(check: Check, kind: Kind, small: [Int], large: [Int]) {
+  claim if check.explains_minimally(kind, large)
+      and check.explains(kind, small)
+      and is_subset(small, large) {
+    is_subset(large, small)
+  }
 }

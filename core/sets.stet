@@ -31,6 +31,7 @@ pub spec fn minus(set: [Int], member: Int) -> [Int] {
 pub spec fn complement(set: [Int], size: Int) -> [Int] {
   claim every x in result { 0 <= x < size and not set.has(x) }
   claim every x in 0..size { set.has(x) or result.has(x) }
+  claim result.size <= max(size, 0)
 
   range_list(0, size).filter(x => not set.has(x))
 }

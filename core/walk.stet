@@ -238,11 +238,19 @@ proof fn skipping_loses_nothing(
 // What a walk's state says about its family.
 pub proof fn what_is_known(walk: Walk) {
   claim is_below(walk.proposal(), walk.size())
-  claim if walk.state == :proposing {
-    hits_all(walk.proposal(), walk.family()) and are_all_needed(walk.family(), walk.proposal())
-  }
-
   claim if walk.state == :finished {
     every set: List<Size> { not is_new(set, walk.family(), walk.accepted) }
+  }
+}
+
+// A proposal stops being a hitting set if it loses an element.
+pub proof fn less_would_miss(walk: Walk, smaller: [Int], lost: Size) {
+  require walk.proposal().has(lost)
+    and not smaller.has(lost)
+    and is_subset(smaller, walk.proposal())
+  claim not hits_all(smaller, walk.family())
+
+  if walk.proposal().find(lost) is some(level) {
+    prove is_needed(walk.family(), walk.proposal(), level)
   }
 }
