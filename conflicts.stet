@@ -1,6 +1,5 @@
 // Explains why a set of requirements can't all hold. It lists each minimal clash, which is a subset
-// that can't hold together, and each minimal repair, which is a subset to drop so that the rest
-// can.
+// that can't hold together, and each minimal repair, which is what to drop so that the rest can.
 //
 // The requirements can be of any type. You supply a check that says whether a subset of them is
 // consistent. It has to be monotone: removing a requirement never spoils a consistent subset.
@@ -8,7 +7,8 @@
 pub module
 
 import ./core/explorer { Explorer }
-import ./core/meaning
+import ./core/meaning { Check }
+import ./core/sets { is_ascending, is_below }
 
 // Either `:clash` or `:repair`.
 pub type Kind = meaning.Kind
@@ -24,14 +24,23 @@ pub data Explanation<T: Owned> {
 pub type Progress<T: Owned> = found(Explanation<T>) | paused | finished
 
 // A search that's under way. It's a plain value, so you can keep it for later, or copy it.
-pub type Search<T: Owned + Copy> { pub readonly requirements: List<T>, explorer: Explorer }
+pub type Search<T: Owned + Copy> {
+  pub readonly requirements: List<T>,
+  internal readonly explorer: Explorer,
+}
+  claim @explorer.size == @requirements.size
 
 // Starts a search. Nothing is checked until you ask for an explanation.
 //
 // `favor` is the kind that you most want to see early. It changes the order and the cost, and not
-// what's listed in the end. The search remembers each explanation of that kind, and none of the
-// other.
+// what's listed in the end. The search stores each explanation of that kind, and none of the other.
 pub fn Search.new(take requirements: List<T>, favor: Kind = :clash) -> Search<T> {
+  claim identical(result.requirements, old requirements)
+  claim every kind: Kind { result.listed(kind).size == 0 }
+  claim every check: Check {
+    if check.size == old requirements.size { result.agrees_with(check) }
+  }
+
   size = requirements.size
   Search { requirements, explorer: Explorer.new(size, favor) }
 }
@@ -44,7 +53,13 @@ pub fn Search.next<T: Owned + Copy, E>(
   edit self,
   is_consistent: fn([T]) -> Bool fails E,
 ) -> Explanation<T>? fails E {
+  claim @follows(old self, is_consistent)
+  claim if succeeds { @has_listed(old self, result) } else { @has_listed(old self, none) }
+  claim if succeeds and result is none { @is_finished() }
+
   while not @is_finished() {
+    invariant @follows(old self, is_consistent) and @has_listed(old self, none)
+
     if @step(is_consistent) is some(found) { return found }
   }
 
@@ -59,7 +74,18 @@ pub fn Search.next_within<T: Owned + Copy, E>(
   max_steps: Size,
   is_consistent: fn([T]) -> Bool fails E,
 ) -> Progress<T> fails E {
+  claim @follows(old self, is_consistent)
+  claim if succeeds and result is :found(found) {
+    @has_listed(old self, found)
+  } else {
+    @has_listed(old self, none)
+  }
+
+  claim if succeeds and result is :finished { @is_finished() }
+
   for _ in 0..max_steps {
+    invariant @follows(old self, is_consistent) and @has_listed(old self, none)
+
     if @is_finished() { break }
     if @step(is_consistent) is some(found) { return :found(found) }
   }
@@ -67,12 +93,16 @@ pub fn Search.next_within<T: Owned + Copy, E>(
   if @is_finished() { :finished } else { :paused }
 }
 
-fn Search.is_finished(self) -> Bool { @explorer.need() == :nothing }
+internal fn Search.is_finished(self) -> Bool { @explorer.need() == :nothing }
 
 fn Search.step<T: Owned + Copy, E>(
   edit self,
   is_consistent: fn([T]) -> Bool fails E,
 ) -> Explanation<T>? fails E {
+  require not @is_finished()
+  claim @follows(old self, is_consistent)
+  claim if succeeds { @has_listed(old self, result) } else { identical(self, old self) }
+
   if @explorer.need() == :work {
     @explorer.work()
     return none
@@ -90,4 +120,54 @@ fn Search.step<T: Owned + Copy, E>(
 
 fn Search.members_at(self, positions: [Size]) -> List<T> {
   positions.map(position => @requirements[position])
+}
+
+// The claims above are written in terms of these definitions, which are never compiled.
+
+// The positions of each explanation of one kind that the search has returned.
+internal spec fn Search.listed(self, kind: Kind) -> [List<Size>] { @explorer.listed(kind) }
+
+// Whether all that the search has concluded is true of this check.
+internal spec fn Search.agrees_with(self, check: Check) -> Bool { @explorer.agrees_with(check) }
+
+// Whether the search has the same requirements as before, and has concluded nothing false since.
+spec fn Search.follows<T: Owned + Copy, E>(
+  self,
+  before: Search<T>,
+  is_consistent: fn([T]) -> Bool fails E,
+) -> Bool {
+  identical(@requirements, before.requirements) and every check: Check {
+    if before.agrees_with(check) and behaves_as(is_consistent, @requirements, check) {
+      @agrees_with(check)
+    }
+  }
+}
+
+// Whether each answer that the caller's function gives is the one that this monotone check gives.
+spec fn behaves_as<T: Owned + Copy, E>(
+  is_consistent: fn([T]) -> Bool fails E,
+  requirements: [T],
+  check: Check,
+) -> Bool {
+  every positions: List<Size> {
+    if is_ascending(positions)
+        and is_below(positions, requirements.size)
+        and is_consistent(positions.map(position => requirements[position])) returns answer {
+      answer == check.allows(positions)
+    }
+  }
+}
+
+// Whether the search has listed just this since `before`, and had never listed it.
+spec fn Search.has_listed(self, before: Search<T>, news: Explanation<T>?) -> Bool {
+  every kind: Kind {
+    if news is some(found) and found.kind == kind {
+      @listed(kind) == before.listed(kind) + [found.positions]
+        and not before.listed(kind).has(found.positions)
+        and is_below(found.positions, @requirements.size)
+        and identical(found.members, found.positions.map(position => @requirements[position]))
+    } else {
+      @listed(kind) == before.listed(kind)
+    }
+  }
 }

@@ -22,7 +22,7 @@ pub data Finding { kind: Kind, positions: List<Size> }
 pub type Need = check | work | nothing
 
 // It shrinks explanations of the favored kind, and the walk proposes those of the other.
-pub type Explorer { size: Size, favor: Kind, walk: Walk, shrink: Shrink? }
+pub type Explorer { pub readonly size: Size, favor: Kind, walk: Walk, shrink: Shrink? }
   claim @walk.size() == @size
   claim every set in @walk.family() { is_ascending(set) and is_below(set, @size) }
   claim every set in @walk.accepted { is_ascending(set) and is_below(set, @size) }
