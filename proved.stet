@@ -1,0 +1,117 @@
+// This file is only here for its proofs, and the package's users can't import it. It makes the
+// calls that a user would, with any monotone check at all, and states the spec's rules about what
+// comes out.
+
+import ./conflicts { Explanation, Kind, Search }
+import ./core/explorer { nothing_is_missed, what_is_listed }
+import ./core/meaning { Check, opposite_kinds_meet }
+import ./core/sets { complement, is_ascending, is_below, meets, minus }
+
+// It can't hold, and without any one member it can.
+spec fn is_minimal_clash(check: Check, set: [Int]) -> Bool {
+  is_ascending(set)
+    and is_below(set, check.size)
+    and not check.allows(set)
+    and every member in set { check.allows(minus(set, member)) }
+}
+
+// What it leaves can hold, and with any one member kept it can't.
+spec fn is_minimal_repair(check: Check, set: [Int]) -> Bool {
+  is_ascending(set)
+    and is_below(set, check.size)
+    and check.allows(complement(set, check.size))
+    and every member in set { not check.allows(complement(minus(set, member), check.size)) }
+}
+
+pub type Call = next | next_within(Size) | next_failing_on(List<Size>)
+
+pub data Listing { clashes: List<List<Size>>, repairs: List<List<Size>>, is_finished: Bool }
+
+data Unavailable {}
+
+// Makes any calls on one search, and collects what they return.
+pub fn list(check: Check, favor: Kind, calls: [Call]) -> Listing {
+  claim every clash in result.clashes { is_minimal_clash(check, clash) }
+  claim every repair in result.repairs { is_minimal_repair(check, repair) }
+  claim has_no_repeats(result.clashes) and has_no_repeats(result.repairs)
+  claim every repair in result.repairs {
+    every clash in result.clashes { meets(repair, clash) }
+  }
+
+  claim if result.is_finished {
+    every set: List<Size> {
+      result.clashes.has(set) == is_minimal_clash(check, set)
+        and result.repairs.has(set) == is_minimal_repair(check, set)
+    }
+  }
+
+  var search = Search.new(List.filled_by(check.size, position => Size(position)), favor)
+  var listing = Listing { clashes: [], repairs: [], is_finished: false }
+  for call in calls {
+    invariant search.requirements == range_list(0, check.size) and search.agrees_with(check)
+    invariant listing.clashes == search.listed(:clash) and listing.repairs == search.listed(:repair)
+    invariant has_no_repeats(listing.clashes) and has_no_repeats(listing.repairs)
+    invariant not listing.is_finished
+
+    match call {
+      :next => listing.add(search.next(subset => is_allowed(check, subset)))
+      :next_within(steps) => match search.next_within(steps, subset => is_allowed(check, subset)) {
+        :found(found) => listing.add(found)
+        :finished => listing.add(none)
+        :paused => {}
+      }
+      :next_failing_on(bad) => {
+        outcome = search.next(subset => {
+          if subset == bad { fail Unavailable {} }
+          is_allowed(check, subset)
+        }) catch Unavailable(_) {
+          continue
+        }
+
+        listing.add(outcome)
+      }
+    }
+
+    if listing.is_finished { break }
+  }
+
+  proof what_is_listed(search.explorer, check, :clash)
+  proof what_is_listed(search.explorer, check, :repair)
+  prove every repair in listing.repairs {
+    every clash in listing.clashes { meets(repair, clash) }
+  } by {
+    opposite_kinds_meet(check, :clash, clash, repair)
+  }
+
+  if listing.is_finished {
+    prove every set: List<Size> {
+      (not is_minimal_clash(check, set) or listing.clashes.has(set))
+        and (not is_minimal_repair(check, set) or listing.repairs.has(set))
+    } by {
+      nothing_is_missed(search.explorer, check, :clash, set)
+      nothing_is_missed(search.explorer, check, :repair, set)
+    }
+  }
+
+  listing
+}
+
+fn Listing.add(edit self, outcome: Explanation<Size>?) {
+  match outcome {
+    none => @is_finished = true
+    some(found) if found.kind == :clash => @clashes.push(found.members)
+    some(found) => @repairs.push(found.members)
+  }
+}
+
+fn is_allowed(check: Check, subset: [Size]) -> Bool {
+  claim result == check.allows(subset)
+
+  not check.forbidden.any(set => set.all(member => subset.has(member)))
+}
+
+spec fn has_no_repeats(sets: [List<Size>]) -> Bool {
+  every j in 0..sets.size {
+    every i in 0..j { sets[i] != sets[j] }
+  }
+}
