@@ -58,6 +58,9 @@ pub fn Search.next<T: Owned + Copy, E>(
   claim if succeeds and result is none { @is_finished() }
 
   while not @is_finished() {
+    spec left = @explorer.work_left()
+
+    decreases (left.0, left.1, left.2, left.3)
     invariant @follows(old self, is_consistent) and @has_listed(old self, none)
 
     if @step(is_consistent) is some(found) { return found }
@@ -102,6 +105,7 @@ fn Search.step<T: Owned + Copy, E>(
   require not @is_finished()
   claim @follows(old self, is_consistent)
   claim if succeeds { @has_listed(old self, result) } else { identical(self, old self) }
+  claim if succeeds and result is none { @explorer.work_left() < (old @explorer).work_left() }
 
   if @explorer.need() == :work {
     @explorer.work()

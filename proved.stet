@@ -31,6 +31,7 @@ data Unavailable {}
 
 // Makes any calls on one search, and collects what they return.
 pub fn list(check: Check, favor: Kind, calls: [Call]) -> Listing {
+  claim terminates
   claim every clash in result.clashes { is_minimal_clash(check, clash) }
   claim every repair in result.repairs { is_minimal_repair(check, repair) }
   claim has_no_repeats(result.clashes) and has_no_repeats(result.repairs)

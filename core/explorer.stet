@@ -46,6 +46,14 @@ pub spec fn Explorer.agrees_with(self, check: Check) -> Bool {
     and if @shrink is some(shrink) { shrink.agrees_with(check, @favor) } else { true }
 }
 
+// This falls with every step, until an explanation is found or the search is over.
+pub spec fn Explorer.work_left(self) -> (Int, Int, Int, Int) {
+  match @shrink {
+    some(shrink) => (@walk.ahead(), 0, shrink.work_left().0, shrink.work_left().1)
+    none => (@walk.ahead(), if @walk.state == :finished { 0 } else { 1 }, 0, 0)
+  }
+}
+
 pub fn Explorer.new(size: Size, favor: Kind) -> Explorer {
   claim every kind: Kind { result.listed(kind).size == 0 }
   claim every check: Check {
@@ -66,6 +74,7 @@ pub fn Explorer.need(self) -> Need {
 
 pub fn Explorer.work(edit self) {
   require @need() == :work
+  claim @work_left() < (old self).work_left()
   claim every kind: Kind { @listed(kind) == (old self).listed(kind) }
   claim every check: Check {
     if (old self).agrees_with(check) { @agrees_with(check) }
@@ -109,6 +118,7 @@ fn Explorer.subject(self) -> List<Size> {
 // Takes the answer to `question()`, and returns the explanation that it completes, if any.
 pub fn Explorer.answer(edit self, is_consistent: Bool) -> Finding? {
   require @need() == :check
+  claim result is not none or @work_left() < (old self).work_left()
   claim every kind: Kind {
     if result is some(found) and found.kind == kind {
       @listed(kind) == (old self).listed(kind) + [found.positions]

@@ -33,6 +33,11 @@ pub spec fn Shrink.agrees_with(self, check: Check, kind: Kind) -> Bool {
     and (@suspects == 0 or not check.explains(kind, without_run(@members, @unsettled, @suspects)))
 }
 
+// This falls with every answer.
+pub spec fn Shrink.work_left(self) -> (Int, Int) {
+  (@unsettled, if @suspects > 0 { @suspects } else { @unsettled + 1 })
+}
+
 spec fn without_run(members: [Int], end: Int, count: Int) -> [Int] {
   require 0 <= count <= end <= members.size
 
@@ -64,7 +69,7 @@ pub fn Shrink.trial(self) -> List<Size> { @members[..@unsettled - @run()] + @mem
 // Takes the answer to whether `trial()` explains.
 pub fn Shrink.answer(edit self, explains: Bool) {
   require not @is_minimal()
-  claim is_subset(@members, old @members)
+  claim is_subset(@members, old @members) and @work_left() < (old self).work_left()
   claim every check: Check, kind: Kind {
     if (old self).agrees_with(check, kind)
         and explains == check.explains(kind, (old self).trial()) {

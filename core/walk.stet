@@ -47,6 +47,9 @@ pub type Walk {
 
 pub spec fn Walk.size(self) -> Int { @is_barred.size }
 
+// How many subsets belong to the branches that are still to come.
+pub spec fn Walk.ahead(self) -> Int { subsets_ahead(@bars_below, @barred.size, @size()) }
+
 pub spec fn Walk.family(self) -> [List<Size>] { @cover.sets }
 
 // Starts a walk whose elements are the numbers below `size`. It first proposes the empty set.
@@ -98,6 +101,7 @@ pub fn Walk.advance(edit self) {
   require @state == :moving
   claim @family() == (old self).family() and @accepted == old @accepted
   claim @size() == (old self).size()
+  claim @ahead() < (old self).ahead() or (@state == :finished and @ahead() == 0)
 
   element = @barred.pop() else {
     @state = :finished
@@ -112,6 +116,8 @@ pub fn Walk.advance(edit self) {
     invariant every level in @bars_below.size..old @bars_below.size {
       (old @bars_below)[level] > @barred.size
     }
+
+    invariant subsets_ahead(@bars_below, @barred.size + 1, @size()) == (old self).ahead()
 
     _ = @bars_below.pop()
     @cover.pop()
@@ -143,9 +149,22 @@ pub fn Walk.advance(edit self) {
   // Any unhit set would do. The one with the fewest choices left keeps the tree narrow.
   if @cover.unhit.min_by(id => @cover.sets[id].count(e => not @is_barred[e])) is some(id) {
     bar_all(edit @barred, edit @is_barred, @cover.sets[id])
+    prove every set: List<Size> {
+      if hits_all(set, @cover.sets) { meets(@barred, set) }
+    } by {
+      prove meets(set, @cover.sets[id])
+    }
   } else {
     @state = :proposing
   }
+
+  proof there_is_room(@cover.chosen, @barred, @size())
+  proof a_choice_leaves_less(
+    bars_below[..bars_below.size - 1],
+    old @barred.size - 1,
+    @barred.size,
+    @size(),
+  )
 }
 
 fn bar_all(edit barred: List<Size>, edit is_barred: List<Bool>, set: [Size]) {
@@ -202,6 +221,45 @@ spec fn never_falls(counts: [Int], limit: Int) -> Bool {
   every j in 0..counts.size {
     counts[j] <= limit and every i in 0..j { counts[i] <= counts[j] }
   }
+}
+
+// A bar's branch has a subset for each way to settle the elements that weren't yet barred or
+// chosen.
+spec fn subsets_ahead(bars_below: [Size], bars: Int, size: Int) -> Int {
+  decreases bars_below.size + max(bars, 0)
+  claim result >= 0
+
+  if bars <= 0 { return 0 }
+  if bars_below.size > 0 and bars_below[bars_below.size - 1] >= bars {
+    return subsets_ahead(bars_below[..bars_below.size - 1], bars, size)
+  }
+
+  subsets_of(size - bars - bars_below.size) + subsets_ahead(bars_below, bars - 1, size)
+}
+
+spec fn subsets_of(count: Int) -> Int {
+  claim result >= 1
+
+  if count <= 0 { 1 } else { 2 * subsets_of(count - 1) }
+}
+
+// The branches inside a branch, which start after its `start` bars, don't fill it.
+proof fn a_choice_leaves_less(bars_below: [Size], start: Size, bars: Int, size: Int) {
+  decreases bars - start
+  require start <= bars and bars + bars_below.size < size
+  claim subsets_ahead(bars_below + [start], bars, size)
+      + subsets_of(size - bars - bars_below.size - 1)
+    == subsets_ahead(bars_below, start, size) + subsets_of(size - start - bars_below.size - 1)
+
+  if bars > start { a_choice_leaves_less(bars_below, start, bars - 1, size) }
+}
+
+proof fn there_is_room(chosen: [Size], barred: [Size], size: Int) {
+  require is_distinct(chosen) and is_distinct(barred) and not meets(chosen, barred)
+  require is_below(chosen, size) and is_below(barred, size) and size >= 0
+  claim chosen.size + barred.size <= size
+
+  pigeonhole_in_range(chosen + barred, element => element, 0, size)
 }
 
 // If a chosen element is needless, a new hitting set in this branch would still be one without it.
