@@ -31,7 +31,9 @@ data Unavailable {}
 
 // Makes any calls on one search, and collects what they return.
 pub fn list(check: Check, favor: Kind, calls: [Call]) -> Listing {
+  require check.size <= Size.max_items()
   claim terminates
+  claim never panics
   claim every clash in result.clashes { is_minimal_clash(check, clash) }
   claim every repair in result.repairs { is_minimal_repair(check, repair) }
   claim has_no_repeats(result.clashes) and has_no_repeats(result.repairs)
