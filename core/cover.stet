@@ -127,7 +127,6 @@ fn take_hit(edit ids: List<SetId>, sets: [List<Size>], element: Size) -> List<Se
   var hit = List<SetId>(), kept: Size = 0
   for at in 0..ids.size {
     invariant ids.size == old ids.size and kept <= at and ids[at..] == (old ids)[at..]
-    invariant hit == (old ids)[..at].filter(id => sets[id].has(element))
     invariant ids[..kept] == (old ids)[..at].filter(id => not sets[id].has(element))
 
     id = ids[at]

@@ -14,7 +14,7 @@ import ./meaning {
 }
 import ./sets { complement, is_ascending, is_below, is_subset, meets, minus }
 import ./shrink { Shrink }
-import ./walk { Walk, hits_all, is_new, less_would_miss, what_is_known }
+import ./walk { Walk, hits_all, is_new, less_would_miss }
 
 // The positions are in ascending order.
 pub data Finding { kind: Kind, positions: List<Size> }
@@ -180,8 +180,6 @@ fn all_but(positions: [Size], size: Size) -> List<Size> {
 
   var others = List<Size>()
   for position in 0..size {
-    invariant every x in 0..position { is_left_out[x] or others.has(x) }
-
     if not is_left_out[position] { others.push(position) }
   }
 
@@ -201,7 +199,6 @@ proof fn proposal_is_minimal(check: Check, kind: Kind, walk: Walk, rest: [Size],
   }
 
   if check.size == walk.size() and (every set in walk.family() { check.explains(kind, set) }) {
-    what_is_known(walk)
     kinds_are_dual(check, kind, rest, proposal)
     prove every member in proposal {
       not check.explains(kind.other(), minus(proposal, member))
@@ -245,7 +242,6 @@ proof fn one_is_inside(explorer: Explorer, check: Check, kind: Kind, set: List<S
   claim any known in explorer.listed(kind) { is_subset(known, set) }
 
   walk = explorer.walk
-  what_is_known(walk)
   if kind == explorer.favor {
     // The rest would be a new hitting set, unless it misses a known set, which is then in this one.
     rest = complement(set, check.size)

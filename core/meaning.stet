@@ -41,7 +41,6 @@ pub proof fn supersets_explain(check: Check, kind: Kind, small: [Int], large: [I
   about check.explains(kind, small), check.explains(kind, large)
   claim if is_subset(small, large) and check.explains(kind, small) { check.explains(kind, large) }
 
-  subsets_are_allowed(check, small, large)
   subsets_are_allowed(check, complement(large, check.size), complement(small, check.size))
 }
 
@@ -65,7 +64,6 @@ pub proof fn opposite_kinds_meet(check: Check, kind: Kind, set: [Int], opposite:
   }
 
   kinds_are_dual(check, kind, complement(opposite, check.size), opposite)
-  supersets_explain(check, kind, set, complement(opposite, check.size))
 }
 
 // A minimal explanation has no other of its kind inside it.

@@ -24,6 +24,7 @@ pub type Walk {
   is_barred: List<Bool>,
   // For each chosen element, how many were barred when it was chosen.
   bars_below: List<Size>,
+  // Only the claims keep this.
   pub readonly accepted: ProofOnly<List<List<Size>>>,
 }
   claim mirrors(@is_barred, @barred) and not meets(@cover.chosen, @barred)
@@ -130,10 +131,8 @@ pub fn Walk.advance(edit self) {
     if is_new(set, @cover.sets, @accepted) { not is_behind(set, chosen, bars_below, @barred) }
   }
 
-  prove is_distinct(@cover.chosen) and not @cover.chosen.has(element)
   prove is_distinct(chosen)
   if not @cover.can_push(element) {
-    prove not are_all_needed(@cover.sets, chosen)
     prove every set: List<Size> {
       if is_new(set, @cover.sets, @accepted) { meets(@barred, set) }
     } by {
@@ -173,11 +172,7 @@ fn bar_all(edit barred: List<Size>, edit is_barred: List<Bool>, set: [Size]) {
   claim (old barred).is_prefix_of(barred) and is_subset(set, barred)
   claim every element in barred { (old barred).has(element) or set.has(element) }
 
-  for at, element in set {
-    invariant mirrors(is_barred, barred) and is_barred.size == old is_barred.size
-    invariant (old barred).is_prefix_of(barred) and is_subset(set[..at], barred)
-    invariant every other in barred { (old barred).has(other) or set.has(other) }
-
+  for element in set {
     if not is_barred[element] {
       is_barred[element] = true
       barred.push(element)
@@ -283,21 +278,16 @@ proof fn skipping_loses_nothing(
 
   if is_new(set, family, accepted) and not meets(barred, set) {
     prove not is_behind(set, chosen, bars_below, barred)
-    prove every level in 0..chosen.size { set.has(chosen[level]) }
     prove every level in 0..chosen.size { is_needed(family, chosen, level) } by {
       smaller = minus(set, chosen[level])
+
+      // Without this element, the set belongs to an earlier branch.
       prove is_behind(smaller, chosen, bars_below, barred)
       prove not is_new(smaller, family, accepted)
+
+      // So it misses some set of the family, which only this element hits.
       prove not hits_all(smaller, family)
     }
-  }
-}
-
-// What a walk's state says about its family.
-pub proof fn what_is_known(walk: Walk) {
-  claim is_below(walk.proposal(), walk.size())
-  claim if walk.state == :finished {
-    every set: List<Size> { not is_new(set, walk.family(), walk.accepted) }
   }
 }
 
@@ -307,8 +297,4 @@ pub proof fn less_would_miss(walk: Walk, smaller: [Int], lost: Size) {
     and not smaller.has(lost)
     and is_subset(smaller, walk.proposal())
   claim not hits_all(smaller, walk.family())
-
-  if walk.proposal().find(lost) is some(level) {
-    prove is_needed(walk.family(), walk.proposal(), level)
-  }
 }
