@@ -9,6 +9,8 @@
 // repairs, the same search runs with the two kinds swapped. It shrinks a set to drop, and proposes
 // clashes.
 
+part lemmas/explorer
+
 import ./meaning {
   Check, Kind, kinds_are_dual, nothing_is_smaller, opposite_kinds_meet, supersets_explain,
 }
@@ -184,75 +186,4 @@ fn all_but(positions: [Size], size: Size) -> List<Size> {
   }
 
   others
-}
-
-// Each element of a proposal is all that hits some known explanation, so none of them is needless.
-proof fn proposal_is_minimal(check: Check, kind: Kind, walk: Walk, rest: [Size], proposal: [Size]) {
-  require walk.state == :proposing
-  require is_subset(proposal, walk.proposal()) and is_subset(walk.proposal(), proposal)
-  require is_below(rest, walk.size())
-  require every x in 0..walk.size() { rest.has(x) != walk.proposal().has(x) }
-  claim if check.size == walk.size()
-      and not check.explains(kind, rest)
-      and (every set in walk.family() { check.explains(kind, set) }) {
-    check.explains_minimally(kind.other(), proposal)
-  }
-
-  if check.size == walk.size() and (every set in walk.family() { check.explains(kind, set) }) {
-    kinds_are_dual(check, kind, rest, proposal)
-    prove every member in proposal {
-      not check.explains(kind.other(), minus(proposal, member))
-    } by {
-      less_would_miss(walk, minus(proposal, member), member)
-      if walk.family().first_where(set => not meets(minus(proposal, member), set)) is some(set) {
-        opposite_kinds_meet(check, kind, set, minus(proposal, member))
-      }
-    }
-  }
-}
-
-pub proof fn what_is_listed(explorer: Explorer, check: Check, kind: Kind) {
-  require explorer.agrees_with(check)
-  claim every set in explorer.listed(kind) {
-    is_ascending(set) and is_below(set, check.size) and check.explains_minimally(kind, set)
-  }
-}
-
-// Once the search is over, every minimal explanation has been listed.
-pub proof fn nothing_is_missed(explorer: Explorer, check: Check, kind: Kind, set: List<Size>) {
-  require explorer.agrees_with(check) and explorer.need() == :nothing
-  require set.size <= Size.max_items() and check.size <= Size.max_items()
-  claim if is_ascending(set) and is_below(set, check.size) and check.explains_minimally(kind, set) {
-    explorer.listed(kind).has(set)
-  }
-
-  if is_ascending(set) and is_below(set, check.size) and check.explains_minimally(kind, set) {
-    one_is_inside(explorer, check, kind, set)
-    if explorer.listed(kind).first_where(known => is_subset(known, set)) is some(known) {
-      nothing_is_smaller(check, kind, known, set)
-      same_members_sorted(known, set, (a, b) => a < b)
-    }
-  }
-}
-
-proof fn one_is_inside(explorer: Explorer, check: Check, kind: Kind, set: List<Size>) {
-  require explorer.agrees_with(check) and explorer.need() == :nothing
-  require set.size <= Size.max_items() and check.size <= Size.max_items()
-  require is_below(set, check.size) and check.explains(kind, set)
-  claim any known in explorer.listed(kind) { is_subset(known, set) }
-
-  walk = explorer.walk
-  if kind == explorer.favor {
-    // The rest would be a new hitting set, unless it misses a known set, which is then in this one.
-    rest = complement(set, check.size)
-    kinds_are_dual(check, kind, set, rest)
-    prove not is_new(rest, walk.family(), walk.accepted)
-    prove not hits_all(rest, walk.family())
-  } else {
-    prove every known in walk.family() { meets(set, known) } by {
-      opposite_kinds_meet(check, explorer.favor, known, set)
-    }
-
-    prove not is_new(set, walk.family(), walk.accepted)
-  }
 }

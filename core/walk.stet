@@ -10,6 +10,8 @@
 // lifted. So a subset always comes before its supersets. That order is why a branch with a needless
 // element can be skipped for good, even though a set that's learned later might have needed it.
 
+part lemmas/walk
+
 import ./cover { Cover, are_all_needed, is_needed }
 import ./sets { is_ascending, is_below, is_subset, meets, minus }
 
@@ -236,65 +238,4 @@ spec fn subsets_of(count: Int) -> Int {
   claim result >= 1
 
   if count <= 0 { 1 } else { 2 * subsets_of(count - 1) }
-}
-
-// The branches inside a branch, which start after its `start` bars, don't fill it.
-proof fn a_choice_leaves_less(bars_below: [Size], start: Size, bars: Int, size: Int) {
-  decreases bars - start
-  require start <= bars and bars + bars_below.size < size
-  claim subsets_ahead(bars_below + [start], bars, size)
-      + subsets_of(size - bars - bars_below.size - 1)
-    == subsets_ahead(bars_below, start, size) + subsets_of(size - start - bars_below.size - 1)
-
-  if bars > start { a_choice_leaves_less(bars_below, start, bars - 1, size) }
-}
-
-proof fn there_is_room(chosen: [Size], barred: [Size], size: Int) {
-  require is_distinct(chosen) and is_distinct(barred) and not meets(chosen, barred)
-  require is_below(chosen, size) and is_below(barred, size) and size >= 0
-  claim chosen.size + barred.size <= size
-
-  pigeonhole_in_range(chosen + barred, element => element, 0, size)
-}
-
-// If a chosen element is needless, a new hitting set in this branch would still be one without it.
-// But then it would belong to an earlier branch, and those have none left.
-proof fn skipping_loses_nothing(
-  set: List<Size>,
-  family: [List<Size>],
-  accepted: [List<Size>],
-  chosen: [Size],
-  bars_below: [Size],
-  barred: [Size],
-) {
-  require set.size <= Size.max_items()
-  require chosen.size == bars_below.size and is_distinct(chosen)
-  require not are_all_needed(family, chosen)
-  require every other: List<Size> {
-    if is_new(other, family, accepted) { not is_behind(other, chosen, bars_below, barred) }
-  }
-
-  claim if is_new(set, family, accepted) { meets(barred, set) }
-
-  if is_new(set, family, accepted) and not meets(barred, set) {
-    prove not is_behind(set, chosen, bars_below, barred)
-    prove every level in 0..chosen.size { is_needed(family, chosen, level) } by {
-      smaller = minus(set, chosen[level])
-
-      // Without this element, the set belongs to an earlier branch.
-      prove is_behind(smaller, chosen, bars_below, barred)
-      prove not is_new(smaller, family, accepted)
-
-      // So it misses some set of the family, which only this element hits.
-      prove not hits_all(smaller, family)
-    }
-  }
-}
-
-// A proposal stops being a hitting set if it loses an element.
-pub proof fn less_would_miss(walk: Walk, smaller: [Int], lost: Size) {
-  require walk.proposal().has(lost)
-    and not smaller.has(lost)
-    and is_subset(smaller, walk.proposal())
-  claim not hits_all(smaller, walk.family())
 }
