@@ -64,3 +64,22 @@ test "favoring repairs finds all 100 of them ahead of 2^100 clashes" {
     expect found.kind == :repair and found.members == [pair, pair]
   }
 }
+
+test "an explanation of the kind that isn't favored takes one check" {
+  favor = each(Kind.all)
+  var search = Search.new(List.filled_by(8, i => i), favor), others = 0
+  loop {
+    var checks = 0
+    found = search.next(subset => {
+      checks += 1
+      subset.size <= 3
+    }) else break
+
+    if found.kind != favor {
+      expect checks == 1
+      others += 1
+    }
+  }
+
+  expect others == if favor == :clash { 56 } else { 70 }
+}
