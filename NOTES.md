@@ -10,3 +10,9 @@
 4. I'm never shown the same explanation twice.
 5. Every repair touches every clash.
 6. I can stop at any point and carry on later, even after my check has failed, and nothing is lost or repeated.
+
+## Other rules
+- The same requirements, check and `favor` always give the same order.
+- A search that has finished stays finished, and calls the check no more.
+- `next_within(0, check)` does no work. It returns `:finished` if the search already had, and otherwise `:paused`.
+- After the last explanation, `next_within` may pause some more times before it says `:finished`.

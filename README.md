@@ -1,2 +1,72 @@
 # conflicts
-Explains why a set of requirements can't all hold, by listing its minimal clashes and minimal repairs.
+Explains why a set of requirements can't all hold. It lists, one at a time, every minimal **clash** (a subset that can't hold together) and every minimal **repair** (a subset to drop so that the rest can).
+
+The requirements can be of any type that can be copied. You supply a check that says whether a subset of them is consistent.
+
+Add the package with `stet add PATH local/conflicts`, where PATH is this folder.
+
+```stet
+import local/conflicts { Search }
+
+fn can_be_served(order: [Text]) -> Bool {
+  not (order.has("vegan") and (order.has("cheese") or order.has("ham")))
+}
+
+fn main() {
+  var search = Search<Text>.new(["ham", "olives", "vegan", "cheese"])
+  while search.next(can_be_served) is some(found) {
+    match found.kind {
+      :clash => Console.print("These clash: {found.members.join(", ")}")
+      :repair => Console.print("You could drop: {found.members.join(", ")}")
+    }
+  }
+}
+```
+```text
+These clash: ham, vegan
+You could drop: vegan
+These clash: vegan, cheese
+You could drop: ham, cheese
+```
+
+demo/main.stet is a small timetabler. Build it with `stet build demo/main.stet -o tmp/demo`, and run tmp/demo.
+
+## Calls
+| Call | What it does |
+|-|-|
+| `Search.new(requirements, favor: :clash)` | Starts a search, and checks nothing yet. Pass `favor: :repair` if repairs are what you most want to see early. |
+| `search.next(check)` | Returns the next explanation, or none once all have been listed. |
+| `search.next_within(max_steps, check)` | Returns `:found(explanation)`, `:finished`, or `:paused` if the steps ran out. A step is one check or one move through what the search remembers. The next call carries on from there. |
+
+An explanation has a `kind`, its `members` in their original order, and their `positions` in your list. Requirements that are equal are told apart by position. If nothing clashes, there's one repair, and it's empty.
+
+A search is a plain value, so you can keep it for later or copy it.
+
+## Your check
+- It has to be **monotone**: removing a requirement never spoils a consistent subset. It also has to give the same answers throughout one search. The search doesn't detect a check that breaks these rules, and its explanations may then be wrong.
+- It gets a copy of each subset, in the original order. If your requirements are large, search over their ids.
+- It may wait, use ports or fail. A failure passes through to you and loses no work, and the next call asks about the same subset. So if your solver times out, fail, and don't guess.
+
+## What it costs
+There can be exponentially many explanations, and even the next may be slow. So stop when you have enough, and use `next_within` to stay responsive.
+
+- An explanation of the favored kind takes up to about log2(n) checks for each of its members, among n requirements. One of the other kind takes one check.
+- The search stores each explanation of the favored kind, and none of the other. It slows down as those pile up. With a trivial check, listing 92,378 explanations of 18 requirements takes under a second.
+- The order is depth first, and not smallest first. Favoring a kind brings it earlier, but doesn't put all of it first. So until a search finishes, a requirement that you haven't seen in a clash may still be in one.
+
+## What's proved
+For any monotone check, either `favor`, and any run of calls, including ones that pause or whose check fails (proved.stet):
+- A clash can't hold, and without any one of its members it can.
+- What a repair leaves can hold, and with any one dropped requirement kept it can't.
+- No explanation is listed twice, and every repair touches every clash.
+- When the search says that it has finished, it has listed every minimal clash and every minimal repair.
+- Every call comes to an end, and none panics, though one could run out of memory.
+
+The proofs are checked for requirements that are numbers, and a check that has no effects. The search itself works only on positions, whatever the type.
+
+## What's only tested
+- Other types of requirement, and checks that have effects.
+- That pausing, failing and copying change neither the order nor the subsets that are checked, and that repeated calls of `next_within` get to the end.
+- The costs above. test/large.stet runs searches of up to a million requirements.
+
+The tests also compare the search with trying every subset, for every monotone check on up to five requirements and for generated ones on ten.
