@@ -6,6 +6,8 @@
 
 pub module
 
+must not panic
+
 import ./core/explorer { Explorer }
 import ./core/meaning { Check }
 import ./core/sets { is_ascending, is_below }
@@ -27,8 +29,7 @@ pub type Progress<T: Owned> = found(Explanation<T>) | paused | finished
 pub type Search<T: Owned + Copy> {
   pub readonly requirements: List<T>,
   internal readonly explorer: Explorer,
-}
-  claim @explorer.size == @requirements.size
+} where explorer.size == requirements.size
 
 // Starts a search. Nothing is checked until you ask for an explanation.
 //
@@ -123,6 +124,8 @@ fn Search.step<T: Owned + Copy, E>(
 }
 
 fn Search.members_at(self, positions: [Size]) -> List<T> {
+  require positions.all(position => position < @requirements.size)
+
   positions.map(position => @requirements[position])
 }
 

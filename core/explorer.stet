@@ -87,7 +87,8 @@ pub fn Explorer.work(edit self) {
 
 // The positions of the subset to check, in ascending order.
 pub fn Explorer.question(self) -> List<Size> {
-  claim is_ascending(result) and is_below(result, @size)
+  claim is_ascending(result)
+  claim result.all(position => position < @size)
   claim every check: Check {
     if check.size == @size {
       check.allows(result) == (check.explains(@favor, @subject()) == (@favor == :repair))
@@ -95,7 +96,7 @@ pub fn Explorer.question(self) -> List<Size> {
   }
 
   subject = @subject()
-  match @favor {
+  positions = match @favor {
     :clash => subject
     :repair => {
       rest = all_but(subject, @size)
@@ -108,6 +109,9 @@ pub fn Explorer.question(self) -> List<Size> {
       rest
     }
   }
+
+  confirm_below(positions, @size)
+  positions
 }
 
 // The set that may be an explanation of the favored kind.
@@ -120,6 +124,7 @@ fn Explorer.subject(self) -> List<Size> {
 // Takes the answer to `question()`, and returns the explanation that it completes, if any.
 pub fn Explorer.answer(edit self, is_consistent: Bool) -> Finding? {
   require @need() == :check
+  claim if result is some(found) { found.positions.all(position => position < @size) }
   claim result is not none or @work_left() < (old self).work_left()
   claim every kind: Kind {
     if result is some(found) and found.kind == kind {
@@ -150,6 +155,7 @@ pub fn Explorer.answer(edit self, is_consistent: Bool) -> Finding? {
       proposal_is_minimal(check, @favor, old @walk, (old self).subject(), positions)
     }
 
+    confirm_below(positions, @size)
     return Finding { kind: @favor.other(), positions }
   } else {
     @shrink = Shrink.new(@subject())
@@ -159,14 +165,22 @@ pub fn Explorer.answer(edit self, is_consistent: Bool) -> Finding? {
     positions = copy shrink.members
     @shrink = none
     @walk.reject(positions)
+    confirm_below(positions, @size)
     return Finding { kind: @favor, positions }
   }
 
   none
 }
 
+// The claims show that this test never fails. It's here because `Search` is generic, so its indexes
+// can only be proved for every type of requirement by a fact that's as plain as this one.
+inline fn confirm_below(positions: [Size], size: Size) {
+  if not positions.all(position => position < size) { never }
+}
+
 // The other positions below `size`, in ascending order.
 fn all_but(positions: [Size], size: Size) -> List<Size> {
+  proved require is_below(positions, size)
   claim is_ascending(result)
   claim every x in result { x < size and not positions.has(x) }
   claim every x in 0..size { positions.has(x) or result.has(x) }

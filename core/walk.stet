@@ -90,7 +90,10 @@ pub fn Walk.accept(edit self) -> List<Size> {
 // Adds a set to the family. It has to be one that the proposal misses.
 pub fn Walk.reject(edit self, take missed: List<Size>) {
   require @state == :proposing
-  proved require not meets(@proposal(), missed) and is_below(missed, @size())
+
+  // This names the field, since a call of `proposal` would leave an importer's proofs assuming that
+  // it returns, and `must not panic` accepts no assumptions.
+  proved require not meets(@cover.chosen, missed) and is_below(missed, @size())
   claim @family() == (old self).family() + [old missed] and not (old self).family().has(old missed)
   claim @accepted == old @accepted and @size() == (old self).size()
 

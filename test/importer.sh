@@ -1,0 +1,50 @@
+#!/bin/sh
+# Adds the package to a new project, as a user would, and builds programs there that say `must not
+# panic`. The package's own proofs can't show that this works, since they have only its own callers.
+set -eu
+package=$PWD
+project=$(mktemp -d)
+trap 'rm -rf "$project"' EXIT
+cd "$project"
+stet new . tool empty > /dev/null
+stet add "$package" local/conflicts
+
+# Prints the README's block of this language.
+readme_block() { sed -n "/^\`\`\`$1\$/,/^\`\`\`\$/p" "$package/README.md" | grep -v '^```'; }
+
+{ printf 'must not panic\n\n'; readme_block stet; } > src/main.stet
+stet prove --thorough
+stet run src/main.stet > printed.txt
+readme_block text | diff - printed.txt
+
+# This has a type of its own, a budget, and a check that may fail and runs a search itself.
+cat > src/main.stet <<'END'
+must not panic
+
+import local/conflicts { Search }
+
+data Pin { name: Text, version: Int }
+data TooMany {}
+
+fn can_be_installed(pins: [Pin]) -> Bool {
+  if pins.size > 100 { fail TooMany {} }
+  var inner = Search.new(pins.map(pin => pin.version))
+  found = inner.next(versions => not (versions.has(1) and versions.has(2))) else return true
+  found.kind == :repair
+}
+
+fn main() {
+  pins: List<Pin> = [Pin { name: "zlib", version: 1 }, Pin { name: "zlib", version: 2 }]
+  var search = Search.new(pins)
+  loop {
+    match search.next_within(2, can_be_installed) {
+      :found(found) => Console.print("{found.kind.name} {found.positions}")
+      :paused => {}
+      :finished => break
+    }
+  }
+}
+END
+stet prove --thorough
+stet run src/main.stet > printed.txt
+printf 'clash [0, 1]\nrepair [1]\nrepair [0]\n' | diff - printed.txt
