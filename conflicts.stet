@@ -11,6 +11,7 @@ must not panic
 import ./core/explorer { Explorer }
 import ./core/meaning { Check }
 import ./core/sets { is_ascending, is_below }
+import ./core/walk { Walk }
 
 // Either `:clash` or `:repair`.
 pub type Kind = meaning.Kind
@@ -87,8 +88,15 @@ pub fn Search.next_within<T: Owned + Copy, E>(
 
   claim if succeeds and result is :finished { @is_finished() }
 
-  for _ in 0..max_steps {
+  // It keeps to the budget, and only pauses once that's spent.
+  claim steps_taken() <= max_steps except [is_consistent]
+  claim if succeeds and result is :paused {
+    steps_taken() == max_steps and not @is_finished()
+  } except [is_consistent]
+
+  for done in 0..max_steps {
     invariant @follows(old self, is_consistent) and @has_listed(old self, none)
+    invariant steps_taken() == done
 
     if @is_finished() { break }
     if @step(is_consistent) is some(found) { return :found(found) }
@@ -107,6 +115,7 @@ fn Search.step<T: Owned + Copy, E>(
   claim @follows(old self, is_consistent)
   claim if succeeds { @has_listed(old self, result) } else { identical(self, old self) }
   claim if succeeds and result is none { @explorer.work_left() < (old @explorer).work_left() }
+  claim steps_taken() == 1 except [is_consistent]
 
   if @explorer.need() == :work {
     @explorer.work()
@@ -114,13 +123,18 @@ fn Search.step<T: Owned + Copy, E>(
   }
 
   // Nothing changes until the check has answered, so its failure can't spoil the search.
-  answer = is_consistent(@members_at(@explorer.question()))
+  answer = ask(@members_at(@explorer.question()), is_consistent)
   found = try @explorer.answer(answer)
   Explanation {
     kind: found.kind,
     members: @members_at(found.positions),
     positions: found.positions,
   }
+}
+
+// Every call of the check has to go through here, so that the claims can count it.
+fn ask<T: Owned + Copy, E>(subset: [T], is_consistent: fn([T]) -> Bool fails E) -> Bool fails E {
+  is_consistent(subset)
 }
 
 fn Search.members_at(self, positions: [Size]) -> List<T> {
@@ -130,6 +144,9 @@ fn Search.members_at(self, positions: [Size]) -> List<T> {
 }
 
 // The claims above are written in terms of these definitions, which are never compiled.
+
+// How many checks and moves this call has made so far.
+spec fn steps_taken() -> Int { ask.calls.size + Walk.advance.calls.size }
 
 // The positions of each explanation of one kind that the search has returned.
 internal spec fn Search.listed(self, kind: Kind) -> [List<Size>] { @explorer.listed(kind) }

@@ -83,3 +83,32 @@ test "an explanation of the kind that isn't favored takes one check" {
 
   expect others == if favor == :clash { 56 } else { 70 }
 }
+
+test "a move takes a step of the budget, as a check does" {
+  favor = each(Kind.all)
+  var search = Search.new(List.filled_by(8, i => i), favor), explorer = Explorer.new(8, favor)
+  var moves_in_a_row = 0, most_in_a_row = 0
+  while explorer.need() != :nothing {
+    var checks = 0
+    _ = search.next_within(1, subset => {
+      checks += 1
+      subset.sum() <= 12
+    })
+
+    if explorer.need() == :work {
+      explorer.work()
+      expect checks == 0
+      moves_in_a_row += 1
+      most_in_a_row = max(most_in_a_row, moves_in_a_row)
+    } else {
+      _ = explorer.answer(explorer.question().sum() <= 12)
+      expect checks == 1
+      moves_in_a_row = 0
+    }
+
+    expect search.explorer.need() == explorer.need()
+  }
+
+  // With no run of moves, a step that made them all at once would pass.
+  expect most_in_a_row > 1
+}

@@ -109,6 +109,9 @@ pub fn Walk.advance(edit self) {
   claim @size() == (old self).size()
   claim @ahead() < (old self).ahead() or (@state == :finished and @ahead() == 0)
 
+  // A move tries one branch at most, however many more would have to be skipped.
+  claim Cover.can_push.calls.size <= 1
+
   element = @barred.pop() else {
     @state = :finished
     return

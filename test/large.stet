@@ -1,4 +1,5 @@
 // Runs large searches to their end, in both favors, and compares the counts with the known ones.
+// Each is run by `next`, which is timed, and again by `next_within`.
 import conflicts { Kind, Search }
 
 data WrongCount {}
@@ -11,6 +12,18 @@ fn run(name: Str, size: Size, clashes: Int, repairs: Int, is_consistent: fn([Int
     took = Clock.monotonic() - start
     Console.print("{name}, favor {favor.name}: {counts[0]} clashes, {counts[1]} repairs, {took}")
     if counts != [clashes, repairs] { fail WrongCount {} }
+    if counts_within(500, size, favor, is_consistent) != counts { fail WrongCount {} }
+  }
+}
+
+fn counts_within(steps: Size, size: Size, favor: Kind, check: fn([Int]) -> Bool) -> [Int; 2] {
+  var search = Search.new(List.filled_by(size, i => i), favor), counts = [0, 0]
+  loop {
+    match search.next_within(steps, check) {
+      :found(found) => counts[Int(found.kind)] += 1
+      :paused => {}
+      :finished => return counts
+    }
   }
 }
 

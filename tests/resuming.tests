@@ -1,4 +1,4 @@
-import conflicts { Explanation, Kind, Search }
+import conflicts { Explanation, Kind, Progress, Search }
 
 // All that a caller can see of a run.
 data Transcript { asked: List<List<u8>> = [], found: List<Explanation<u8>> = [] }
@@ -82,6 +82,42 @@ test "one step at a time gets to the end" {
 
   expect transcript == uninterrupted(costs, favor)
   expect search.next_within(0, fits) is :finished
+}
+
+// Makes calls of one step each, until one doesn't pause or there have been `count` of them.
+fn single_steps(edit search: Search<u8>, count: Size, edit transcript: Transcript) -> Progress<u8> {
+  var progress = search.next_within(0, fits), made = 0
+  while progress is :paused and made < count {
+    progress = search.next_within(1, subset => transcript.ask(subset))
+    made += 1
+  }
+
+  progress
+}
+
+fn expect_single_steps_to_match(costs: List<u8>, favor: Kind, budgets: [Size]) {
+  var search = Search.new(costs, favor), transcript = Transcript {}
+  var slow_search = Search.new(costs, favor), slow_transcript = Transcript {}
+  for budget in budgets {
+    progress = search.next_within(budget, subset => transcript.ask(subset))
+    expect progress == single_steps(edit slow_search, budget, edit slow_transcript)
+    expect transcript == slow_transcript
+  }
+}
+
+test "a budget does just what that many single steps would" (
+  costs: Costs,
+  favor: Kind,
+  budgets: List<Size>,
+) {
+  expect_single_steps_to_match(costs, favor, budgets)
+}
+
+test "so does a large budget, where one explanation takes hundreds of steps" {
+  // Only all of them together are too much.
+  costs = List.filled(301, u8(1))
+  budget: Size = each(2, 100, 101, 256, 1000, Size.max_items())
+  expect_single_steps_to_match(costs, each(Kind.all), List.filled(8, budget))
 }
 
 test "a budget of 0 checks nothing" {
