@@ -58,12 +58,14 @@ pub fn Search.next<T: Owned + Copy, E>(
   claim @follows(old self, is_consistent)
   claim if succeeds { @has_listed(old self, result) } else { @has_listed(old self, none) }
   claim if succeeds and result is none { @is_finished() }
+  claim if succeeds and result is not none { @is_further_than(old self) }
 
   while not @is_finished() {
     spec left = @explorer.work_left()
 
     decreases (left.0, left.1, left.2, left.3)
     invariant @follows(old self, is_consistent) and @has_listed(old self, none)
+    invariant @explorer.work_left() <= (old @explorer).work_left()
 
     if @step(is_consistent) is some(found) { return found }
   }
@@ -94,9 +96,12 @@ pub fn Search.next_within<T: Owned + Copy, E>(
     steps_taken() == max_steps and not @is_finished()
   } except [is_consistent]
 
+  claim if succeeds and max_steps > 0 and result is not :finished { @is_further_than(old self) }
+
   for done in 0..max_steps {
     invariant @follows(old self, is_consistent) and @has_listed(old self, none)
     invariant steps_taken() == done
+    invariant if done == 0 { identical(self, old self) } else { @is_further_than(old self) }
 
     if @is_finished() { break }
     if @step(is_consistent) is some(found) { return :found(found) }
@@ -114,7 +119,7 @@ fn Search.step<T: Owned + Copy, E>(
   require not @is_finished()
   claim @follows(old self, is_consistent)
   claim if succeeds { @has_listed(old self, result) } else { identical(self, old self) }
-  claim if succeeds and result is none { @explorer.work_left() < (old @explorer).work_left() }
+  claim if succeeds { @is_further_than(old self) }
   claim steps_taken() == 1 except [is_consistent]
 
   if @explorer.need() == :work {
@@ -147,6 +152,11 @@ fn Search.members_at(self, positions: [Size]) -> List<T> {
 
 // How many checks and moves this call has made so far.
 spec fn steps_taken() -> Int { ask.calls.size + Walk.advance.calls.size }
+
+// Whether the search is nearer its end than it was. That can't happen forever.
+spec fn Search.is_further_than(self, before: Search<T>) -> Bool {
+  @explorer.work_left() < before.explorer.work_left()
+}
 
 // The positions of each explanation of one kind that the search has returned.
 internal spec fn Search.listed(self, kind: Kind) -> [List<Size>] { @explorer.listed(kind) }

@@ -99,6 +99,35 @@ pub fn list(check: Check, favor: Kind, calls: [Call]) -> Listing {
   listing
 }
 
+// Whatever has been done to a search, calling it again and again gets to the end.
+pub fn finish(edit search: Search<Size>, check: Check) {
+  claim terminates
+  claim search.is_finished()
+
+  loop {
+    spec left = search.explorer.work_left()
+
+    decreases (left.0, left.1, left.2, left.3)
+
+    if search.next(subset => is_allowed(check, subset)) is none { return }
+  }
+}
+
+// So it does with any budget above 0.
+pub fn finish_within(edit search: Search<Size>, check: Check, max_steps: Size) {
+  require max_steps > 0
+  claim terminates
+  claim search.is_finished()
+
+  loop {
+    spec left = search.explorer.work_left()
+
+    decreases (left.0, left.1, left.2, left.3)
+
+    if search.next_within(max_steps, subset => is_allowed(check, subset)) is :finished { return }
+  }
+}
+
 fn Listing.add(edit self, outcome: Explanation<Size>?) {
   match outcome {
     none => @is_finished = true

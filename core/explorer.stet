@@ -48,11 +48,11 @@ pub spec fn Explorer.agrees_with(self, check: Check) -> Bool {
     and if @shrink is some(shrink) { shrink.agrees_with(check, @favor) } else { true }
 }
 
-// This falls with every step, until an explanation is found or the search is over.
+// This falls with every step, so the search can only take so many.
 pub spec fn Explorer.work_left(self) -> (Int, Int, Int, Int) {
   match @shrink {
     some(shrink) => (@walk.ahead(), 0, shrink.work_left().0, shrink.work_left().1)
-    none => (@walk.ahead(), if @walk.state == :finished { 0 } else { 1 }, 0, 0)
+    none => (@walk.ahead(), if @walk.state == :moving { 2 } else { 1 }, 0, 0)
   }
 }
 
@@ -125,7 +125,7 @@ fn Explorer.subject(self) -> List<Size> {
 pub fn Explorer.answer(edit self, is_consistent: Bool) -> Finding? {
   require @need() == :check
   claim if result is some(found) { found.positions.all(position => position < @size) }
-  claim result is not none or @work_left() < (old self).work_left()
+  claim @work_left() < (old self).work_left()
   claim every kind: Kind {
     if result is some(found) and found.kind == kind {
       @listed(kind) == (old self).listed(kind) + [found.positions]

@@ -50,8 +50,11 @@ pub type Walk {
 
 pub spec fn Walk.size(self) -> Int { @is_barred.size }
 
-// How many subsets belong to the branches that are still to come.
-pub spec fn Walk.ahead(self) -> Int { subsets_ahead(@bars_below, @barred.size, @size()) }
+// How many subsets belong to the branches that are still to come, or to the proposal's own.
+pub spec fn Walk.ahead(self) -> Int {
+  subsets_ahead(@bars_below, @barred.size, @size())
+    + if @state == :proposing { subsets_of(@size() - @barred.size - @bars_below.size) } else { 0 }
+}
 
 pub spec fn Walk.family(self) -> [List<Size>] { @cover.sets }
 
@@ -80,6 +83,7 @@ pub fn Walk.accept(edit self) -> List<Size> {
   claim is_subset(result, (old self).proposal()) and is_subset((old self).proposal(), result)
   claim @accepted == old @accepted + [result] and not (old @accepted).has(result)
   claim @family() == (old self).family() and @size() == (old self).size()
+  claim @ahead() < (old self).ahead()
 
   proposal = @cover.chosen.sorted()
   @accepted = proof_only(@accepted + [proposal])
@@ -96,8 +100,11 @@ pub fn Walk.reject(edit self, take missed: List<Size>) {
   proved require not meets(@cover.chosen, missed) and is_below(missed, @size())
   claim @family() == (old self).family() + [old missed] and not (old self).family().has(old missed)
   claim @accepted == old @accepted and @size() == (old self).size()
+  claim @ahead() < (old self).ahead()
 
   bar_all(edit @barred, edit @is_barred, missed)
+  proof there_is_room(@cover.chosen, @barred, @size())
+  proof bars_split_a_branch(@bars_below, old @barred.size, @barred.size, @size())
   @cover.add(missed)
   @state = :moving
 }
@@ -107,7 +114,8 @@ pub fn Walk.advance(edit self) {
   require @state == :moving
   claim @family() == (old self).family() and @accepted == old @accepted
   claim @size() == (old self).size()
-  claim @ahead() < (old self).ahead() or (@state == :finished and @ahead() == 0)
+  claim @ahead() <= (old self).ahead()
+  claim if @state == :moving { @ahead() < (old self).ahead() }
 
   // A move tries one branch at most, however many more would have to be skipped.
   claim Cover.can_push.calls.size <= 1

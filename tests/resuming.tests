@@ -68,12 +68,13 @@ test "pauses, failures and copies change no question or answer" (
   expect transcript == expected
 }
 
-test "one step at a time gets to the end" {
+test "any budget above 0 gets to the end" {
   costs: List<u8> = [120, 90, 200, 150, 60, 250]
   favor = each(Kind.all)
+  budget: Size = each(1, 2, 7, 101, Size.max_items())
   var search = Search.new(costs, favor), transcript = Transcript {}
   loop {
-    match search.next_within(1, subset => transcript.ask(subset)) {
+    match search.next_within(budget, subset => transcript.ask(subset)) {
       :found(found) => transcript.found.push(found)
       :paused => {}
       :finished => break

@@ -13,6 +13,16 @@ proof fn a_choice_leaves_less(bars_below: [Size], start: Size, bars: Int, size: 
   if bars > start { a_choice_leaves_less(bars_below, start, bars - 1, size) }
 }
 
+// New bars hand some of the current branch's subsets to branches that are still to come.
+proof fn bars_split_a_branch(bars_below: [Size], start: Size, bars: Int, size: Int) {
+  decreases bars - start
+  require start <= bars and bars + bars_below.size <= size and never_falls(bars_below, start)
+  claim subsets_ahead(bars_below, bars, size) + subsets_of(size - bars - bars_below.size)
+    == subsets_ahead(bars_below, start, size) + subsets_of(size - start - bars_below.size)
+
+  if bars > start { bars_split_a_branch(bars_below, start, bars - 1, size) }
+}
+
 proof fn there_is_room(chosen: [Size], barred: [Size], size: Int) {
   require is_distinct(chosen) and is_distinct(barred) and not meets(chosen, barred)
   require is_below(chosen, size) and is_below(barred, size) and size >= 0
