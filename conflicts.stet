@@ -60,12 +60,18 @@ pub fn Search.next<T: Owned + Copy, E>(
   claim if succeeds and result is none { @is_finished() }
   claim if succeeds and result is not none { @is_further_than(old self) }
 
+  // A search that has finished stays finished, and calls the check no more.
+  claim if (old self).is_finished() {
+    succeeds and result is none and identical(self, old self) and steps_taken() == 0
+  } except [is_consistent]
+
   while not @is_finished() {
     spec left = @explorer.work_left()
 
     decreases (left.0, left.1, left.2, left.3)
     invariant @follows(old self, is_consistent) and @has_listed(old self, none)
     invariant @explorer.work_left() <= (old @explorer).work_left()
+    invariant if (old self).is_finished() { identical(self, old self) and steps_taken() == 0 }
 
     if @step(is_consistent) is some(found) { return found }
   }
@@ -98,9 +104,14 @@ pub fn Search.next_within<T: Owned + Copy, E>(
 
   claim if succeeds and max_steps > 0 and result is not :finished { @is_further_than(old self) }
 
+  // It does nothing if the search has finished, or if there's no budget.
+  claim if (old self).is_finished() or max_steps == 0 {
+    succeeds and result is not :found(_) and identical(self, old self) and steps_taken() == 0
+  } except [is_consistent]
+
   for done in 0..max_steps {
     invariant @follows(old self, is_consistent) and @has_listed(old self, none)
-    invariant steps_taken() == done
+    invariant steps_taken() == done and (done == 0 or not (old self).is_finished())
     invariant if done == 0 { identical(self, old self) } else { @is_further_than(old self) }
 
     if @is_finished() { break }

@@ -2,7 +2,7 @@
 // calls that a user would, with any monotone check at all, and states the spec's rules about what
 // comes out.
 
-import ./conflicts { Explanation, Kind, Search }
+import ./conflicts { Kind, Progress, Search }
 import ./core/explorer { nothing_is_missed, what_is_listed }
 import ./core/meaning { Check, opposite_kinds_meet }
 import ./core/sets { complement, is_ascending, is_below, meets, minus }
@@ -23,9 +23,17 @@ spec fn is_minimal_repair(check: Check, set: [Int]) -> Bool {
     and every member in set { not check.allows(complement(minus(set, member), check.size)) }
 }
 
-pub type Call = next | next_within(Size) | next_failing_on(List<Size>)
+// A call of `next_within` if it has a budget, and otherwise of `next`. During it, the check fails
+// if it's asked about any of these subsets.
+pub data Call { max_steps: Size? = none, fails_on: List<List<Size>> = [] }
 
-pub data Listing { clashes: List<List<Size>>, repairs: List<List<Size>>, is_finished: Bool }
+pub data Listing {
+  clashes: List<List<Size>> = [],
+  repairs: List<List<Size>> = [],
+  is_finished: Bool = false,
+  // Whether a call paused, failed or found something after one had said that it was finished.
+  has_reopened: Bool = false,
+}
 
 data Unavailable {}
 
@@ -41,6 +49,7 @@ pub fn list(check: Check, favor: Kind, calls: [Call]) -> Listing {
     every clash in result.clashes { meets(repair, clash) }
   }
 
+  claim not result.has_reopened
   claim if result.is_finished {
     every set: List<Size> {
       result.clashes.has(set) == is_minimal_clash(check, set)
@@ -49,33 +58,16 @@ pub fn list(check: Check, favor: Kind, calls: [Call]) -> Listing {
   }
 
   var search = Search.new(List.filled_by(check.size, position => Size(position)), favor)
-  var listing = Listing { clashes: [], repairs: [], is_finished: false }
+  var listing = Listing {}
   for call in calls {
     invariant search.requirements == range_list(0, check.size) and search.agrees_with(check)
     invariant listing.clashes == search.listed(:clash) and listing.repairs == search.listed(:repair)
     invariant has_no_repeats(listing.clashes) and has_no_repeats(listing.repairs)
-    invariant not listing.is_finished
+    invariant if listing.is_finished { search.is_finished() }
+    invariant not listing.has_reopened
 
-    match call {
-      :next => listing.add(search.next(subset => is_allowed(check, subset)))
-      :next_within(steps) => match search.next_within(steps, subset => is_allowed(check, subset)) {
-        :found(found) => listing.add(found)
-        :finished => listing.add(none)
-        :paused => {}
-      }
-      :next_failing_on(bad) => {
-        outcome = search.next(subset => {
-          if subset == bad { fail Unavailable {} }
-          is_allowed(check, subset)
-        }) catch Unavailable(_) {
-          continue
-        }
-
-        listing.add(outcome)
-      }
-    }
-
-    if listing.is_finished { break }
+    progress = make_call(edit search, check, call) catch Unavailable(_) { :paused }
+    listing.add(progress)
   }
 
   proof what_is_listed(search.explorer, check, :clash)
@@ -128,12 +120,31 @@ pub fn finish_within(edit search: Search<Size>, check: Check, max_steps: Size) {
   }
 }
 
-fn Listing.add(edit self, outcome: Explanation<Size>?) {
-  match outcome {
-    none => @is_finished = true
-    some(found) if found.kind == :clash => @clashes.push(found.members)
-    some(found) => @repairs.push(found.members)
+inline fn make_call(edit search: Search<Size>, check: Check, call: Call) -> Progress<Size> {
+  if call.max_steps is some(max_steps) {
+    return search.next_within(max_steps, subset => answer(check, call, subset))
   }
+
+  if search.next(subset => answer(check, call, subset)) is some(found) {
+    :found(found)
+  } else {
+    :finished
+  }
+}
+
+fn Listing.add(edit self, progress: Progress<Size>) {
+  if @is_finished and progress is not :finished { @has_reopened = true }
+  match progress {
+    :found(found) if found.kind == :clash => @clashes.push(found.members)
+    :found(found) => @repairs.push(found.members)
+    :paused => {}
+    :finished => @is_finished = true
+  }
+}
+
+fn answer(check: Check, call: Call, subset: [Size]) -> Bool {
+  if call.fails_on.any(bad => bad == subset) { fail Unavailable {} }
+  is_allowed(check, subset)
 }
 
 fn is_allowed(check: Check, subset: [Size]) -> Bool {

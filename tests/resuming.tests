@@ -134,3 +134,51 @@ test "the check's own failure reaches the caller" {
   expect search.next_within(5, unavailable) fails Unavailable {}
   expect search.next(fits)?.positions == [0, 1]
 }
+
+test "a search that has finished says so to any call, and checks nothing" (
+  costs: Costs,
+  favor: Kind,
+  budgets: List<Size?>,
+) {
+  var search = Search.new(costs, favor), transcript = Transcript {}
+  finish(edit search, edit transcript)
+  for budget in budgets {
+    match budget {
+      some(steps) => expect search.next_within(steps, unavailable) is :finished
+      none => expect search.next(unavailable) is none
+    }
+  }
+}
+
+test "after a failure, either call asks about the same subset again" (costs: Costs, favor: Kind) {
+  var search = Search.new(costs, favor), transcript = Transcript {}
+  var refused = List<List<u8>>(), is_finished = false
+  budget: Size? = each(none, 1, 3)
+  while not is_finished {
+    // Each question fails the first time that it's asked.
+    progress = make_call(edit search, budget, subset => {
+      if refused.size == transcript.asked.size {
+        refused.push(copy subset)
+        fail Unavailable {}
+      }
+
+      transcript.ask(subset)
+    }) catch Unavailable(_) {
+      continue
+    }
+
+    if progress is :found(found) { transcript.found.push(found) }
+    is_finished = progress is :finished
+  }
+
+  expect transcript == uninterrupted(costs, favor) and refused == transcript.asked
+}
+
+fn make_call<E>(
+  edit search: Search<u8>,
+  budget: Size?,
+  check: fn([u8]) -> Bool fails E,
+) -> Progress<u8> fails E {
+  if budget is some(steps) { return search.next_within(steps, check) }
+  if search.next(check) is some(found) { :found(found) } else { :finished }
+}
