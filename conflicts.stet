@@ -37,7 +37,7 @@ pub type Search<T: Owned + Copy> {
 // `favor` is the kind that you most want to see early. It changes the order and the cost, and not
 // what's listed in the end. The search stores each explanation of that kind, and none of the other.
 pub fn Search.new(take requirements: List<T>, favor: Kind = :clash) -> Search<T> {
-  claim identical(result.requirements, old requirements)
+  claim identical(result.requirements, old requirements) and result.explorer.favor == favor
   claim every kind: Kind { result.listed(kind).size == 0 }
   claim every check: Check {
     if check.size == old requirements.size { result.agrees_with(check) }
@@ -60,6 +60,10 @@ pub fn Search.next<T: Owned + Copy, E>(
   claim if succeeds and result is none { @is_finished() }
   claim if succeeds and result is not none { @is_further_than(old self) }
 
+  claim if succeeds and result is some(found) {
+    ask.calls.size <= @explorer.check_limit(found.kind, found.positions.size)
+  } except [is_consistent]
+
   // A search that has finished stays finished, and calls the check no more.
   claim if (old self).is_finished() {
     succeeds and result is none and identical(self, old self) and steps_taken() == 0
@@ -71,6 +75,7 @@ pub fn Search.next<T: Owned + Copy, E>(
     decreases (left.0, left.1, left.2, left.3)
     invariant @follows(old self, is_consistent) and @has_listed(old self, none)
     invariant @explorer.work_left() <= (old @explorer).work_left()
+    invariant ask.calls.size <= @explorer.answers_allowed()
     invariant if (old self).is_finished() { identical(self, old self) and steps_taken() == 0 }
 
     if @step(is_consistent) is some(found) { return found }
@@ -132,6 +137,12 @@ fn Search.step<T: Owned + Copy, E>(
   claim if succeeds { @has_listed(old self, result) } else { identical(self, old self) }
   claim if succeeds { @is_further_than(old self) }
   claim steps_taken() == 1 except [is_consistent]
+  claim if succeeds {
+    (old @explorer).answers_allowed() + ask.calls.size <= match result {
+      some(found) => @explorer.check_limit(found.kind, found.positions.size)
+      none => @explorer.answers_allowed()
+    }
+  } except [is_consistent]
 
   if @explorer.need() == :work {
     @explorer.work()
@@ -175,17 +186,20 @@ internal spec fn Search.listed(self, kind: Kind) -> [List<Size>] { @explorer.lis
 // Whether all that the search has concluded is true of this check.
 internal spec fn Search.agrees_with(self, check: Check) -> Bool { @explorer.agrees_with(check) }
 
-// Whether the search has the same requirements as before, and has concluded nothing false since.
+// Whether the search has the same requirements and favor as before, and has concluded nothing false
+// since.
 spec fn Search.follows<T: Owned + Copy, E>(
   self,
   before: Search<T>,
   is_consistent: fn([T]) -> Bool fails E,
 ) -> Bool {
-  identical(@requirements, before.requirements) and every check: Check {
-    if before.agrees_with(check) and behaves_as(is_consistent, @requirements, check) {
-      @agrees_with(check)
+  identical(@requirements, before.requirements)
+    and @explorer.favor == before.explorer.favor
+    and every check: Check {
+      if before.agrees_with(check) and behaves_as(is_consistent, @requirements, check) {
+        @agrees_with(check)
+      }
     }
-  }
 }
 
 // Whether each answer that the caller's function gives is the one that this monotone check gives.

@@ -11,6 +11,7 @@
 
 part lemmas/explorer
 
+import ./logarithms { log2_up }
 import ./meaning {
   Check, Kind, kinds_are_dual, nothing_is_smaller, opposite_kinds_meet, supersets_explain,
 }
@@ -24,11 +25,14 @@ pub data Finding { kind: Kind, positions: List<Size> }
 pub type Need = check | work | nothing
 
 // It shrinks explanations of the favored kind, and the walk proposes those of the other.
-pub type Explorer { pub readonly size: Size, favor: Kind, walk: Walk, shrink: Shrink? }
+pub type Explorer { pub readonly size: Size, pub readonly favor: Kind, walk: Walk, shrink: Shrink? }
   claim @walk.size() == @size
   claim every set in @walk.family() { is_ascending(set) and is_below(set, @size) }
   claim every set in @walk.accepted { is_ascending(set) and is_below(set, @size) }
   claim if @shrink is some(shrink) { is_below(shrink.members, @size) }
+  claim if @shrink is some(shrink) {
+    shrink.members.size <= @size and shrink.answers_allowed(@size) >= 0
+  }
   claim if @shrink is some(shrink) {
     @walk.state == :proposing
       and not shrink.is_minimal()
@@ -56,7 +60,20 @@ pub spec fn Explorer.work_left(self) -> (Int, Int, Int, Int) {
   }
 }
 
+// No more answers than this have been given since the last explanation.
+pub spec fn Explorer.answers_allowed(self) -> Int {
+  claim result >= 0
+
+  if @shrink is some(shrink) { 1 + shrink.answers_allowed(@size) } else { 0 }
+}
+
+// The most checks that an explanation of this kind, with so many members, may take.
+pub spec fn Explorer.check_limit(self, kind: Kind, count: Int) -> Int {
+  if kind == @favor { count * (log2_up(@size) + 2) + 4 } else { 1 }
+}
+
 pub fn Explorer.new(size: Size, favor: Kind) -> Explorer {
+  claim result.favor == favor
   claim every kind: Kind { result.listed(kind).size == 0 }
   claim every check: Check {
     if check.size == size { result.agrees_with(check) }
@@ -76,6 +93,7 @@ pub fn Explorer.need(self) -> Need {
 
 pub fn Explorer.work(edit self) {
   require @need() == :work
+  claim @answers_allowed() == (old self).answers_allowed()
   claim @work_left() < (old self).work_left()
   claim every kind: Kind { @listed(kind) == (old self).listed(kind) }
   claim every check: Check {
@@ -116,7 +134,7 @@ pub fn Explorer.question(self) -> List<Size> {
 
 // The set that may be an explanation of the favored kind.
 fn Explorer.subject(self) -> List<Size> {
-  claim is_ascending(result) and is_below(result, @size)
+  claim is_ascending(result) and is_below(result, @size) and result.size <= @size
 
   if @shrink is some(shrink) { shrink.trial() } else { all_but(@walk.proposal(), @size) }
 }
@@ -126,6 +144,11 @@ pub fn Explorer.answer(edit self, is_consistent: Bool) -> Finding? {
   require @need() == :check
   claim if result is some(found) { found.positions.all(position => position < @size) }
   claim @work_left() < (old self).work_left()
+  claim (old self).answers_allowed() < match result {
+    some(found) => @check_limit(found.kind, found.positions.size)
+    none => @answers_allowed()
+  }
+
   claim every kind: Kind {
     if result is some(found) and found.kind == kind {
       @listed(kind) == (old self).listed(kind) + [found.positions]
@@ -181,7 +204,7 @@ inline fn confirm_below(positions: [Size], size: Size) {
 // The other positions below `size`, in ascending order.
 fn all_but(positions: [Size], size: Size) -> List<Size> {
   proved require is_below(positions, size)
-  claim is_ascending(result)
+  claim is_ascending(result) and result.size <= size
   claim every x in result { x < size and not positions.has(x) }
   claim every x in 0..size { positions.has(x) or result.has(x) }
 

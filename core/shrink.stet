@@ -7,6 +7,7 @@
 // question for each halving of the set, and a set that's nearly minimal takes about one for each
 // member.
 
+import ./logarithms { log2_down, log2_up, logarithms_never_fall }
 import ./meaning { Check, Kind, supersets_explain }
 import ./sets { is_ascending, is_subset, minus }
 
@@ -38,6 +39,21 @@ pub spec fn Shrink.work_left(self) -> (Int, Int) {
   (@unsettled, if @suspects > 0 { @suspects } else { @unsettled + 1 })
 }
 
+// No more answers than this have been given, if it started with `size` members at most. Each member
+// that has to stay pays for the run that it spoiled, for bisecting that, and for doubling the
+// stride again. The first three runs are free.
+pub spec fn Shrink.answers_allowed(self, size: Int) -> Int {
+  (@members.size - @unsettled) * (log2_up(size) + 2)
+    + (if @suspects > 0 { 1 + log2_up(size) - log2_up(@suspects) } else { 0 })
+    + 3
+    - runs_to_remove(@unsettled, @stride)
+}
+
+// At most how many runs would remove so many members, if none of them had to stay.
+spec fn runs_to_remove(count: Int, stride: Int) -> Int {
+  if count <= 0 { 0 } else { max(log2_down(count) - log2_down(stride) + 2, 1) }
+}
+
 spec fn without_run(members: [Int], end: Int, count: Int) -> [Int] {
   require 0 <= count <= end <= members.size
 
@@ -47,6 +63,7 @@ spec fn without_run(members: [Int], end: Int, count: Int) -> [Int] {
 pub fn Shrink.new(take members: List<Size>) -> Shrink {
   proved require is_ascending(members)
   claim result.members == old members
+  claim every size: Size { result.answers_allowed(size) >= 0 }
   claim every check: Check, kind: Kind {
     if check.explains(kind, old members) { result.agrees_with(check, kind) }
   }
@@ -70,6 +87,11 @@ pub fn Shrink.trial(self) -> List<Size> { @members[..@unsettled - @run()] + @mem
 pub fn Shrink.answer(edit self, explains: Bool) {
   require not @is_minimal()
   claim is_subset(@members, old @members) and @work_left() < (old self).work_left()
+  claim @members.size <= old @members.size
+  claim every size: Size {
+    if old @members.size <= size { @answers_allowed(size) > (old self).answers_allowed(size) }
+  }
+
   claim every check: Check, kind: Kind {
     if (old self).agrees_with(check, kind)
         and explains == check.explains(kind, (old self).trial()) {
@@ -90,6 +112,15 @@ pub fn Shrink.answer(edit self, explains: Bool) {
     @unsettled -= 1
     @suspects = 0
     @stride = max(@stride / 2, 1)
+  }
+
+  prove every size: Size {
+    if old @members.size <= size { @answers_allowed(size) > (old self).answers_allowed(size) }
+  } by {
+    logarithms_never_fall(@unsettled, old @unsettled)
+    logarithms_never_fall(@suspects, (old @suspects + 1) / 2)
+    logarithms_never_fall(run, size)
+    logarithms_never_fall(run, old @unsettled)
   }
 }
 
