@@ -1,0 +1,55 @@
+import conflicts { Explanation, Kind, Search }
+import sim
+import tasks
+
+// A solver in another process, which a check has to wait for.
+port Solver {
+  fits(costs: [u8]) within 5s -> yes | no
+}
+
+shared type FakeSolver {}
+
+FakeSolver is Solver {
+  fn fits(self, costs: [u8]) -> Solver.fits {
+    Sim.delay(10)
+    if fits(costs) { :yes } else { :no }
+  }
+}
+
+data NoAnswer {}
+
+fn fits(costs: [u8]) -> Bool { costs.sum(cost => Int(cost)) <= 300 }
+
+fn ask_solver(costs: [u8]) -> Bool {
+  match Solver.fits(costs) {
+    :yes => true
+    :no => false
+    :timed_out | :canceled | :malformed | :cut_short(_) => fail NoAnswer {}
+  }
+}
+
+// Lists all that's left, and tries again whenever the check fails.
+fn rest_of(
+  take search: Search<u8>,
+  check: fn([u8]) -> Bool fails NoAnswer,
+) -> List<Explanation<u8>> {
+  var explanations = List<Explanation<u8>>()
+  loop {
+    outcome = search.next(check) catch NoAnswer(_) { continue }
+    explanations.push(outcome else return explanations)
+  }
+}
+
+test "copies that wait for an unreliable solver at the same time each list the rest"
+    with Solver = FakeSolver {} {
+  var search = Search<u8>.new([120, 200, 150, 60], each(Kind.all))
+
+  // The copies are made partway through an explanation.
+  expect search.next_within(2, fits) is :paused
+  expected = rest_of(search, fits)
+  expect expected.size == 3 + 4  // Clashes and repairs.
+  simulate(() => {
+    listings = tasks.map([1, 2, 3], _ => rest_of(search, ask_solver))
+    expect listings == [expected, expected, expected]
+  })
+}
