@@ -62,13 +62,13 @@ proof fn one_is_inside(explorer: Explorer, check: Check, kind: Kind, set: List<S
     // The rest would be a new hitting set, unless it misses a known set, which is then in this one.
     rest = complement(set, check.size)
     kinds_are_dual(check, kind, set, rest)
-    prove not is_new(rest, walk.family(), walk.accepted)
     prove not hits_all(rest, walk.family())
   } else {
     prove every known in walk.family() { meets(set, known) } by {
       opposite_kinds_meet(check, explorer.favor, known, set)
     }
 
+    // The walk has left no new hitting set, so this one has an accepted one inside it.
     prove not is_new(set, walk.family(), walk.accepted)
   }
 }

@@ -51,12 +51,13 @@ proof fn skipping_loses_nothing(
   claim if is_new(set, family, accepted) { meets(barred, set) }
 
   if is_new(set, family, accepted) and not meets(barred, set) {
-    prove not is_behind(set, chosen, bars_below, barred)
     prove every level in 0..chosen.size { is_needed(family, chosen, level) } by {
       smaller = minus(set, chosen[level])
 
       // Without this element, the set belongs to an earlier branch.
       prove is_behind(smaller, chosen, bars_below, barred)
+
+      // Those have no new hitting sets left.
       prove not is_new(smaller, family, accepted)
 
       // So it misses some set of the family, which only this element hits.
