@@ -10,9 +10,11 @@
 4. I'm never shown the same explanation twice.
 5. Every repair touches every clash.
 6. I can stop at any point and carry on later, even after my check has failed, and nothing is lost or repeated.
+7. A call with a budget takes no more steps than I allowed, and pauses only when they've run out. Any budget above 0 gets me to the end.
+8. A search that has finished stays finished, and calls my check no more.
+9. No call panics, unless my check does.
 
 ## Other rules
 - The same requirements, check and `favor` always give the same order.
-- A search that has finished stays finished, and calls the check no more.
 - `next_within(0, check)` does no work. It returns `:finished` if the search already had, and otherwise `:paused`.
 - After the last explanation, `next_within` may pause some more times before it says `:finished`.

@@ -50,23 +50,36 @@ A search is a plain value, so you can keep it for later or copy it.
 ## What it costs
 There can be exponentially many explanations, and even the next may be slow. So stop when you have enough, and use `next_within` to stay responsive.
 
-- An explanation of the favored kind takes up to about log2(n) checks for each of its members, among n requirements. One of the other kind takes one check.
+- Among n requirements, an explanation of the favored kind takes at most log2(n) + 2 checks for each of its members, and 4 more, with log2(n) rounded up. One of the other kind takes one check.
+- A budget limits steps, and not time. A move tries one branch of the search, which takes longer the more explanations are stored.
 - The search stores each explanation of the favored kind, and none of the other. It slows down as those pile up. With a trivial check, listing 92,378 explanations of 18 requirements takes under a second.
 - The order is depth first, and not smallest first. Favoring a kind brings it earlier, but doesn't put all of it first. So until a search finishes, a requirement that you haven't seen in a clash may still be in one.
 
 ## What's proved
-For any monotone check, either `favor`, and any run of calls, including ones that pause or whose check fails (proved.stet):
+**The answers** (proved.stet). Take any monotone check, either `favor`, and any run of `next` and `next_within` on one search. The calls may have any budgets, the check may fail on any subsets in any of them, and they may go on after the search has finished.
 - A clash can't hold, and without any one of its members it can.
 - What a repair leaves can hold, and with any one dropped requirement kept it can't.
 - No explanation is listed twice, and every repair touches every clash.
-- When the search says that it has finished, it has listed every minimal clash and every minimal repair.
-- Every call comes to an end, and none panics, though one could run out of memory.
+- When the search says that it has finished, it has listed every minimal clash and every minimal repair, and it says the same to every later call.
+- Every call comes to an end. If the check has stopped failing, calling `next` again and again gets to the end of the search, and so does calling `next_within` with any budget above 0.
 
-The proofs are checked for requirements that are numbers, and a check that has no effects. The search itself works only on positions, whatever the type.
+**The work** (conflicts.stet).
+- `next_within` makes at most `max_steps` checks and moves in all, and only pauses when it has made exactly that many. A move tries one branch at most.
+- Once the search has finished, or with a budget of 0, a call makes no check and no move, and changes nothing.
+- A call of `next` that returns an explanation has made no more checks than the limits above allow.
+
+**No panics.** The package says `must not panic`, which is proved for any type of requirement. Your program can say it too. A call can still run out of memory, and your check can still panic.
+
+**Where the proofs stop.**
+- Apart from panics, they're checked for the requirements and checks in this project's own code. Those about the answers use numbers, and a check that has no effect but to fail. The search itself works only on positions, whatever the type.
+- They count checks at the one function that calls yours. That nothing else calls it is only tested.
+- They say nothing about time or memory.
 
 ## What's only tested
-- Other types of requirement, and checks that have effects.
-- That pausing, failing and copying change neither the order nor the subsets that are checked, and that repeated calls of `next_within` get to the end.
-- The costs above. test/large.stet runs searches of up to a million requirements.
+- The answers for other types of requirement, and for checks that wait, use ports or keep state.
+- That the check gets each subset in its original order, that its failure reaches you, and that the next call asks about the same subset.
+- That pausing, failing and copying change neither the order nor the subsets that are checked. So the limits on checks also hold across calls of `next_within`.
+- That favoring a kind brings it earlier.
+- That another project which says `must not panic` can prove it. test/importer.sh tries the example above, and one with a budget and a check that may fail.
 
-The tests also compare the search with trying every subset, for every monotone check on up to five requirements and for generated ones on ten.
+The tests also compare the search with trying every subset, for every monotone check on up to five requirements and for generated ones on ten. test/large.stet runs searches of up to a million requirements, and checks how many explanations they find. It prints their times, but no test limits time or memory.
