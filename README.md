@@ -1,7 +1,7 @@
 # conflicts
 Explains why a set of requirements can't all hold. It lists, one at a time, every minimal **clash** (a subset that can't hold together) and every minimal **repair** (a subset to drop so that the rest can).
 
-The requirements can be of any type that can be copied. You supply a check that says whether a subset of them is consistent.
+The requirements can be of any type that can be copied, including a borrow such as a `Str`. If yours can't be copied, lend them in a `List<read T>`. You supply a check that says whether a subset of them is consistent.
 
 Add the package with `stet add PATH local/conflicts`, where PATH is this folder.
 
@@ -40,11 +40,11 @@ demo/main.stet is a small timetabler. Build it with `stet build demo/main.stet -
 
 An explanation has a `kind`, its `members` in their original order, and their `positions` in your list. Requirements that are equal are told apart by position. If nothing clashes, there's one repair, and it's empty.
 
-A search is a plain value, so you can keep it for later or copy it.
+A search is an ordinary value, so you can keep it for later or copy it. If its requirements are borrowed, neither it nor its explanations can outlive their owner. String literals make a `Search<Str>`, unless you write `Search<Text>` as above.
 
 ## Your check
 - It has to be **monotone**: removing a requirement never spoils a consistent subset. It also has to give the same answers throughout one search. The search doesn't detect a check that breaks these rules, and its explanations may then be wrong.
-- It gets a copy of each subset, in the original order. If your requirements are large, search over their ids.
+- It gets a copy of each subset, in the original order. If your requirements are large, lend them, or search over their ids.
 - It may wait, use ports or fail. A failure passes through to you and loses no work, and the next call asks about the same subset. So if your solver times out, fail, and don't guess.
 
 ## What it costs
@@ -80,6 +80,6 @@ There can be exponentially many explanations, and even the next may be slow. So 
 - That the check gets each subset in its original order, that its failure reaches you, and that the next call asks about the same subset.
 - That pausing, failing and copying change neither the order nor the subsets that are checked. So the limits on checks also hold across calls of `next_within`.
 - That favoring a kind brings it earlier.
-- That another project which says `must not panic` can prove it. test/importer.sh tries the example above, and one with a budget and a check that may fail.
+- That another project which says `must not panic` can prove it. test/importer.sh tries the example above, one with a budget and a check that may fail, and one with borrowed requirements.
 
 The tests also compare the search with trying every subset, for every monotone check on up to five requirements and for generated ones on ten. test/large.stet runs searches of up to a million requirements, and checks how many explanations they find. It prints their times, but no test limits time or memory.

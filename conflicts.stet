@@ -16,7 +16,7 @@ import ./core/walk { Walk }
 // Either `:clash` or `:repair`.
 pub type Kind = meaning.Kind
 
-pub data Explanation<T: Owned> {
+pub data Explanation<T> {
   kind: Kind,
   // The requirements that clash, or that the repair drops, in their original order.
   members: List<T>,
@@ -24,10 +24,10 @@ pub data Explanation<T: Owned> {
   positions: List<Size>,
 }
 
-pub type Progress<T: Owned> = found(Explanation<T>) | paused | finished
+pub type Progress<T> = found(Explanation<T>) | paused | finished
 
-// A search that's under way. It's a plain value, so you can keep it for later, or copy it.
-pub type Search<T: Owned + Copy> {
+// A search that's under way. It's an ordinary value, so you can keep it for later, or copy it.
+pub type Search<T: Copy> {
   pub readonly requirements: List<T>,
   internal readonly explorer: Explorer,
 } where explorer.size == requirements.size
@@ -51,10 +51,8 @@ pub fn Search.new(take requirements: List<T>, favor: Kind = :clash) -> Search<T>
 //
 // The check gets a subset in its original order, and has to give the same answers in every call on
 // one search. If it fails, this passes the failure on, and the next call asks that question again.
-pub fn Search.next<T: Owned + Copy, E>(
-  edit self,
-  is_consistent: fn([T]) -> Bool fails E,
-) -> Explanation<T>? fails E {
+pub fn Search.next<T: Copy, E>(edit self, is_consistent: fn([T]) -> Bool fails E) -> Explanation<T>?
+    fails E {
   claim @follows(old self, is_consistent)
   claim if succeeds { @has_listed(old self, result) } else { @has_listed(old self, none) }
   claim if succeeds and result is none { @is_finished() }
@@ -87,7 +85,7 @@ pub fn Search.next<T: Owned + Copy, E>(
 // Like `next`, but it pauses if it hasn't found an explanation after `max_steps` steps. A step is
 // one call of the check, or one move through what the search remembers. A pause loses no work, so
 // any budget above 0 gets to the end if you keep calling.
-pub fn Search.next_within<T: Owned + Copy, E>(
+pub fn Search.next_within<T: Copy, E>(
   edit self,
   max_steps: Size,
   is_consistent: fn([T]) -> Bool fails E,
@@ -128,10 +126,8 @@ pub fn Search.next_within<T: Owned + Copy, E>(
 
 internal fn Search.is_finished(self) -> Bool { @explorer.need() == :nothing }
 
-fn Search.step<T: Owned + Copy, E>(
-  edit self,
-  is_consistent: fn([T]) -> Bool fails E,
-) -> Explanation<T>? fails E {
+fn Search.step<T: Copy, E>(edit self, is_consistent: fn([T]) -> Bool fails E) -> Explanation<T>?
+    fails E {
   require not @is_finished()
   claim @follows(old self, is_consistent)
   claim if succeeds { @has_listed(old self, result) } else { identical(self, old self) }
@@ -160,7 +156,7 @@ fn Search.step<T: Owned + Copy, E>(
 }
 
 // Every call of the check has to go through here, so that the claims can count it.
-fn ask<T: Owned + Copy, E>(subset: [T], is_consistent: fn([T]) -> Bool fails E) -> Bool fails E {
+fn ask<T: Copy, E>(subset: [T], is_consistent: fn([T]) -> Bool fails E) -> Bool fails E {
   is_consistent(subset)
 }
 
@@ -188,7 +184,7 @@ internal spec fn Search.agrees_with(self, check: Check) -> Bool { @explorer.agre
 
 // Whether the search has the same requirements and favor as before, and has concluded nothing false
 // since.
-spec fn Search.follows<T: Owned + Copy, E>(
+spec fn Search.follows<T: Copy, E>(
   self,
   before: Search<T>,
   is_consistent: fn([T]) -> Bool fails E,
@@ -203,7 +199,7 @@ spec fn Search.follows<T: Owned + Copy, E>(
 }
 
 // Whether each answer that the caller's function gives is the one that this monotone check gives.
-spec fn behaves_as<T: Owned + Copy, E>(
+spec fn behaves_as<T: Copy, E>(
   is_consistent: fn([T]) -> Bool fails E,
   requirements: [T],
   check: Check,

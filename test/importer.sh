@@ -48,3 +48,21 @@ END
 stet prove --thorough
 stet run src/main.stet > printed.txt
 printf 'clash [0, 1]\nrepair [1]\nrepair [0]\n' | diff - printed.txt
+
+# Here the requirements are borrowed.
+cat > src/main.stet <<'END'
+must not panic
+
+import local/conflicts { Search }
+
+fn main() {
+  pins: Text = "zlib 1\nzlib 2"
+  var search = Search.new(pins.lines())
+  while search.next(lines => lines.size < 2) is some(found) {
+    Console.print(found.members.join(", "))
+  }
+}
+END
+stet prove --thorough
+stet run src/main.stet > printed.txt
+printf 'zlib 1, zlib 2\nzlib 2\nzlib 1\n' | diff - printed.txt
