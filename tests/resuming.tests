@@ -3,6 +3,7 @@ import conflicts { Explanation, Kind, Progress, Search }
 // All that a caller can see of a run.
 data Transcript { asked: List<List<u8>> = [], found: List<Explanation<u8>> = [] }
 data Unavailable {}
+data TimedOut { check_number: Int }
 
 fn fits(costs: [u8]) -> Bool { costs.sum(cost => Int(cost)) <= 300 }
 
@@ -133,6 +134,28 @@ test "the check's own failure reaches the caller" {
   expect search.next(unavailable) fails Unavailable {}
   expect search.next_within(5, unavailable) fails Unavailable {}
   expect search.next(fits)?.positions == [0, 1]
+}
+
+// The check would answer if it were asked again, so a call that carried on wouldn't fail.
+test "a failure at any point ends the call at once, and reaches the caller unchanged" {
+  costs: List<u8> = [120, 200, 150, 60]
+  favor = each(Kind.all)
+  budget: Size? = each(none, 1, 2, 5, 100)
+  for failing in 1..=uninterrupted(costs, favor).asked.size {
+    var search = Search.new(costs, favor), checks = 0
+    loop {
+      progress = make_call(edit search, budget, subset => {
+        checks += 1
+        if checks == failing { fail TimedOut { check_number: checks } }
+        fits(subset)
+      }) catch TimedOut(failure) {
+        expect failure.check_number == failing and checks == failing
+        break
+      }
+
+      expect checks < failing and progress is not :finished
+    }
+  }
 }
 
 test "a search that has finished says so to any call, and checks nothing" (
