@@ -68,16 +68,21 @@ There can be exponentially many explanations, and even the next may be slow. So 
 - Once the search has finished, or with a budget of 0, a call makes no check and no move, and changes nothing.
 - A call of `next` that returns an explanation has made no more checks than the limits above allow.
 
+**The calls of your check** (proved.stet). Take a check that counts its own calls, gives any answers, monotone or not, and fails at any point.
+- Its first failure makes the call fail, and that call asks it nothing more. Nothing else makes a call fail.
+- `next_within` calls it at most `max_steps` times, and a search that has finished never calls it.
+- The call comes to an end.
+
 **No panics.** The package says `must not panic`, which is proved for any type of requirement. Your program can say it too. A call can still run out of memory, and your check can still panic.
 
 **Where the proofs stop.**
 - Apart from panics, they're checked for the requirements and checks in this project's own code. Those about the answers use numbers, and a check that has no effect but to fail. The search itself works only on positions, whatever the type.
-- They count checks at the one function that calls yours. That nothing else calls it is only tested.
+- Those about the work count checks at the one function that calls yours. That your check sees the same number for each explanation is only tested.
 - They say nothing about time or memory.
 
 ## What's only tested
 - The answers for other types of requirement, and for checks that wait, use ports or keep state.
-- That the check gets each subset in its original order, that its failure reaches you, and that the next call asks about the same subset.
+- That the check gets each subset in its original order, that its failure reaches you unchanged, and that the next call asks about the same subset.
 - That pausing, failing and copying change neither the order nor the subsets that are checked. So the limits on checks also hold across calls of `next_within`.
 - That favoring a kind brings it earlier.
 - That another project which says `must not panic` can prove it. test/importer.sh tries the example above, one with a budget and a check that may fail, and one with borrowed requirements.

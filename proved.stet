@@ -120,6 +120,54 @@ pub fn finish_within(edit search: Search<Size>, check: Check, max_steps: Size) {
   }
 }
 
+// What a check saw of one call, and how that call ended.
+pub data Tally {
+  answers: Int = 0,
+  has_check_failed: Bool = false,
+  was_asked_after_failing: Bool = false,
+  has_call_failed: Bool = false,
+}
+
+// Makes one call on any search, with a check that counts for itself how often it's asked. It gives
+// these replies in turn, which needn't be monotone or agree with each other, and then it fails.
+pub fn count_checks(edit search: Search<Size>, max_steps: Size?, replies: [Bool]) -> Tally {
+  claim terminates
+
+  // The check's first failure ends the call, and nothing else makes the call fail.
+  claim result.has_call_failed == result.has_check_failed and not result.was_asked_after_failing
+
+  // A check that fails takes a step too.
+  claim if max_steps is some(budget) {
+    if result.has_check_failed { result.answers < budget } else { result.answers <= budget }
+  }
+
+  claim if (old search).is_finished() { result == Tally {} }
+
+  var tally = Tally {}
+  {
+    if max_steps is some(budget) {
+      _ = search.next_within(budget, _ => tally.reply(replies))
+    } else {
+      _ = search.next(_ => tally.reply(replies))
+    }
+  } catch Unavailable(_) {
+    tally.has_call_failed = true
+  }
+
+  tally
+}
+
+fn Tally.reply(edit self, replies: [Bool]) -> Bool {
+  if @has_check_failed { @was_asked_after_failing = true }
+  reply = replies.get(@answers) else {
+    @has_check_failed = true
+    fail Unavailable {}
+  }
+
+  @answers += 1
+  reply
+}
+
 inline fn make_call(edit search: Search<Size>, check: Check, call: Call) -> Progress<Size> {
   if call.max_steps is some(max_steps) {
     return search.next_within(max_steps, subset => answer(check, call, subset))

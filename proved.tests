@@ -14,3 +14,11 @@ test "the calls that the proofs cover can list everything" {
   expect listing.clashes.sorted() == [[0, 1], [1, 2]]
   expect listing.repairs.sorted() == [[0, 2], [1]]
 }
+
+test "the check that the proofs count with can answer, and can fail" {
+  var search = Search<Size>.new([0, 1])
+  expect count_checks(edit search, 1, [false, true]) == Tally { answers: 1 }
+  failed = Tally { answers: 1, has_check_failed: true, has_call_failed: true }
+  budget: Size? = each(none, 9)
+  expect count_checks(edit search, budget, [true]) == failed
+}
