@@ -87,4 +87,4 @@ There can be exponentially many explanations, and even the next may be slow. So 
 - That favoring a kind brings it earlier.
 - That another project which says `must not panic` can prove it. test/importer.sh tries the example above, one with a budget and a check that may fail, and one with borrowed requirements.
 
-The tests also compare the search with trying every subset, for every monotone check on up to five requirements and for generated ones on ten. test/large.stet runs searches of up to a million requirements, and checks how many explanations they find. It prints their times, but no test limits time or memory.
+The tests also compare the search with trying every subset, for every monotone check on up to five requirements and for generated ones on ten. test/large.stet runs searches of up to a million requirements, and checks how many explanations they find. It prints their times, but no test limits time or memory. tests/costs.tests limits the steps of one kind of search, over 100 bounds on a version.

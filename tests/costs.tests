@@ -1,5 +1,6 @@
 // These count the calls that the check really gets, and work the README's limit out for themselves.
 import conflicts { Kind, Search }
+import random
 import ./model { mask_of, monotone_tables, numbers_below }
 
 fn most_checks(size: Size, member_count: Size) -> Int {
@@ -64,4 +65,26 @@ type Member = Int where 0 <= it < 500
 
 test "so does one with any members" (members: List<Member>, favor: Kind) {
   expect_few_checks_for(500, favor, [members])
+}
+
+// Each even number is an upper bound on a version, and each odd one is a lower bound.
+fn leave_a_version(bounds: [Int]) -> Bool {
+  highest = bounds.filter(bound => bound % 2 == 0).min() else return true
+  bounds.all(bound => bound % 2 == 0 or bound <= highest)
+}
+
+// The answers are right whichever set the walk branches on, so only this notices a poor choice,
+// which takes millions of steps here. The limit is about twice what the search needs.
+test "shuffled bounds on a version take few steps for each explanation" {
+  var bounds = numbers_below(100), rng = random.new(each(1, 2, 3))
+  rng.shuffle(edit bounds)
+
+  // Each lower bound clashes with each upper one below it, and there are 51 ranges to settle on.
+  expected = 50 * 51 / 2 + 51
+  var search = Search.new(bounds, each(Kind.all)), listed = 0
+  for _ in 0..50 * expected {
+    if search.next_within(1, leave_a_version) is :found(_) { listed += 1 }
+  }
+
+  expect listed == expected and search.next_within(0, leave_a_version) is :finished
 }
