@@ -53,7 +53,7 @@ There can be exponentially many explanations, and even the next may be slow. So 
 - Among n requirements, an explanation of the favored kind takes at most log2(n) + 2 checks for each of its members, and 4 more, with log2(n) rounded up. One of the other kind takes one check.
 - A budget limits steps, and not time. A move tries one branch of the search, which takes longer the more explanations are stored.
 - The search stores each explanation of the favored kind, and none of the other. It slows down as those pile up. With a trivial check, listing 92,378 explanations of 18 requirements takes under a second.
-- The order is depth first, and not smallest first. Favoring a kind brings it earlier, but doesn't put all of it first. So until a search finishes, a requirement that you haven't seen in a clash may still be in one.
+- The order is depth first, and not smallest first. The favored kind tends to come early, but some of it can come after exponentially many of the other. With three bookings in each of 10 slots, the last of the 30 clashes comes after 19,683 repairs. So until a search finishes, a requirement that you haven't seen in a clash may still be in one.
 
 ## What's proved
 **The answers** (proved.stet). Take any monotone check, either `favor`, and any run of `next` and `next_within` on one search. The calls may have any budgets, the check may fail on any subsets in any of them, and they may go on after the search has finished.
@@ -84,7 +84,7 @@ There can be exponentially many explanations, and even the next may be slow. So 
 - The answers for other types of requirement, and for checks that wait, use ports or keep state.
 - That the check gets each subset in its original order, that its failure reaches you unchanged, and that the next call asks about the same subset.
 - That pausing, failing and copying change neither the order nor the subsets that are checked. So the limits on checks also hold across calls of `next_within`.
-- That favoring a kind brings it earlier.
+- That the first explanation is of the favored kind, if there's any of that kind.
 - That another project which says `must not panic` can prove it. test/importer.sh tries the example above, one with a budget and a check that may fail, and one with borrowed requirements.
 
 The tests also compare the search with trying every subset, for every monotone check on up to five requirements and for generated ones on ten. test/large.stet runs searches of up to a million requirements, and checks how many explanations they find. It prints their times, but no test limits time or memory. tests/costs.tests limits the steps of one kind of search, over 100 bounds on a version.

@@ -53,3 +53,16 @@ test "a check that isn't monotone still lets the search end, with no repeats" (
   expect Set.of(listing.clashes).size == listing.clashes.size
   expect Set.of(listing.repairs).size == listing.repairs.size
 }
+
+test "the first explanation is of the favored kind, if there's any of that kind" {
+  favor = each(Kind.all)
+  for size in 0..=5 {
+    for answers in monotone_tables(size) {
+      all = by_trying_every_subset(size, subset => answers[subset])
+      favored = if favor == :clash { all.clashes } else { all.repairs }
+      var search = Search.new(numbers_below(size), favor)
+      first = search.next(subset => answers[mask_of(subset)])
+      expect first?.kind == if favored.is_empty() { favor.other() } else { favor }
+    }
+  }
+}
