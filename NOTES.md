@@ -3,6 +3,7 @@
 ## Open questions about the spec
 - Should requirements that are already consistent have a repair? Trying every subset finds one, which drops nothing, so the search lists that empty repair and no clash. In the same way, a check that refuses even the empty subset gives one empty clash and no repair.
 - Should clashes be harder to miss in a search that can't be run to its end? The order is depth first, so some wait behind exponentially many repairs, even when clashes are favored. In a random timetable of 200 bookings, the first million explanations had 97 of its 151 collisions. Taking turns between branches might find the rest sooner, but it would take more memory and a new proof of the walk.
+- Does "resumable" include a later run of the program? A search only resumes from memory. Saving one would need a format that later versions keep to. Until then, a caller can record the check's answers and give them again to a new search.
 
 ## Rules that must always hold
 1. A clash that I'm shown really can't hold, and if I remove any one of its members, the rest can.

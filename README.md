@@ -40,7 +40,7 @@ demo/main.stet is a small timetabler. Build it with `stet build demo/main.stet -
 
 An explanation has a `kind`, its `members` in their original order, and their `positions` in your list. Requirements that are equal are told apart by position. If nothing clashes, there's one repair, and it's empty.
 
-A search is an ordinary value, so you can keep it for later or copy it. If its requirements are borrowed, neither it nor its explanations can outlive their owner. String literals make a `Search<Str>`, unless you write `Search<Text>` as above.
+A search is an ordinary value, so you can keep it in memory for later, or copy it. It can't be saved to a file. If its requirements are borrowed, neither it nor its explanations can outlive their owner. String literals make a `Search<Str>`, unless you write `Search<Text>` as above.
 
 ## Your check
 - It has to be **monotone**: removing a requirement never spoils a consistent subset. It also has to give the same answers throughout one search. The search doesn't detect a check that breaks these rules, and its explanations may then be wrong.
@@ -52,7 +52,7 @@ There can be exponentially many explanations, and even the next may be slow. So 
 
 - Among n requirements, an explanation of the favored kind takes at most log2(n) + 2 checks for each of its members, and 4 more, with log2(n) rounded up. One of the other kind takes one check.
 - A budget limits steps, and not time. A move tries one branch of the search, which takes longer the more explanations are stored.
-- The search stores each explanation of the favored kind, and none of the other. It slows down as those pile up. With a trivial check, listing 92,378 explanations of 18 requirements takes under a second.
+- The search stores each explanation of the favored kind, and none of the other. It slows down as those pile up, so its time can grow with the square of their number, or faster. With a trivial check, listing 92,378 explanations of 18 requirements takes under a second, but if any two of 400 requirements clash, their 80,200 take about four seconds.
 - The order is depth first, and not smallest first. The favored kind tends to come early, but some of it can come after exponentially many of the other. With three bookings in each of 10 slots, the last of the 30 clashes comes after 19,683 repairs. So until a search finishes, a requirement that you haven't seen in a clash may still be in one.
 
 ## What's proved
