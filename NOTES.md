@@ -1,22 +1,29 @@
 # Notes
 
 ## Open questions about the spec
-- Should requirements that are already consistent have a repair? Trying every subset finds one, which drops nothing, so the search lists that empty repair and no clash. In the same way, a check that refuses even the empty subset gives one empty clash and no repair.
-- Should clashes be harder to miss in a search that can't be run to its end? The order is depth first, so some wait behind exponentially many repairs, even when clashes are favored. In a random timetable of 200 bookings, the first million explanations had 97 of its 151 collisions. Taking turns between branches might find the rest sooner, but it would take more memory and a new proof of the walk.
-- Does "resumable" include a later run of the program? A search only resumes from memory. Saving one would need a format that later versions keep to. Until then, a caller can record the check's answers and give them again to a new search.
+None.
 
 ## Rules that must always hold
+They hold in either search, with any costs, ceiling and fixed requirements. "Holds" means together with the fixed ones.
+
 1. A clash that I'm shown really can't hold, and if I remove any one of its members, the rest can.
 2. A repair that I'm shown really works, and if I keep any one requirement that it drops, it doesn't.
-3. When the search says that it has finished, I've been shown every minimal clash and every minimal repair.
+3. When the search says that it has finished, I've been shown every minimal clash and every minimal repair that I asked for. In a ranked search, that's every one of its kind within my ceiling, and none above it.
 4. I'm never shown the same explanation twice.
 5. Every repair touches every clash.
 6. I can stop at any point and carry on later, even after my check has failed, and nothing is lost or repeated.
 7. A call with a budget takes no more steps than I allowed, and pauses only when they've run out. Any budget above 0 gets me to the end.
 8. A search that has finished stays finished, and calls my check no more.
 9. No call panics, unless my check does.
+10. When a ranked search shows me an explanation, no cheaper one of that kind is still unshown.
+11. An explanation's cost is the exact sum of its members' costs.
+12. A fixed requirement is never blamed, dropped or left out of a check.
+13. A cost, a ceiling or a mark that makes no sense is refused at the start, and never ignored or altered.
 
 ## Other rules
-- The same requirements, check and `favor` always give the same order.
+- The same input and check always give the same order.
+- `Search.new` lists in a depth-first order that callers rely on, so a change has to keep that order and the subsets that are checked.
+- Requirements are marked as fixed by position. The marks can be in any order, and marking one twice is the same as marking it once.
+- If costs are given, there's one for each requirement. A fixed one needs a cost in range too, though it's never charged.
 - `next_within(0, check)` does no work. It returns `:finished` if the search already had, and otherwise `:paused`.
 - After the last explanation, `next_within` may pause some more times before it says `:finished`.
