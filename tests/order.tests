@@ -1,0 +1,39 @@
+// Callers rely on the order of a search that has nothing fixed, and on the subsets that it checks.
+// These were recorded before requirements could be fixed.
+import conflicts { Kind, Search }
+import ./model { mask_of, numbers_below }
+
+// Each subset that's checked and each explanation, in turn, with a bit for each member.
+fn transcript(size: Size, favor: Kind, is_consistent: fn([Int]) -> Bool) -> Text {
+  var search = Search.new(numbers_below(size), favor), events = List<Text>()
+  loop {
+    found = search.next(subset => {
+      events.push("{mask_of(subset)}")
+      is_consistent(subset)
+    }) else return events.join(" ")
+
+    events.push("{found.kind.name}={mask_of(found.positions)}")
+  }
+}
+
+fn fingerprint(text: Str) -> u64 {
+  var hash: u64 = 0
+  for byte in text.bytes { hash = hash *% 1_000_003 +% u64(byte) }
+  hash
+}
+
+fn suits_a_vegan(order: [Int]) -> Bool { not (order.has(2) and (order.has(0) or order.has(3))) }
+
+test "a small search asks and lists what it always has" {
+  expect transcript(4, :clash, suits_a_vegan)
+    == "15 3 7 5 4 clash=5 11 repair=4 14 6 10 12 clash=12 6 repair=9"
+  expect transcript(4, :repair, suits_a_vegan)
+    == "0 12 8 10 11 repair=4 4 12 6 7 repair=9 12 clash=12 5 clash=5"
+}
+
+fn fits(subset: [Int]) -> Bool { subset.sum(i => 1 + i * 7 % 11) <= 25 }
+
+test "so does one with hundreds of explanations" {
+  expect fingerprint(transcript(12, :clash, fits)) == 1633250852231503649
+  expect fingerprint(transcript(12, :repair, fits)) == 5550417586915231015
+}
