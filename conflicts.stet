@@ -26,6 +26,9 @@ pub data Explanation<T> {
 
 pub type Progress<T> = found(Explanation<T>) | paused | finished
 
+// Why a search wasn't started.
+pub type Refusal = no_such_position(Int)
+
 // A search that's under way. It's an ordinary value, so you can keep it for later, or copy it.
 pub type Search<T: Copy> {
   pub readonly requirements: List<T>,
@@ -45,6 +48,17 @@ pub fn Search.new(take requirements: List<T>, favor: Kind = :clash) -> Search<T>
 
   size = requirements.size
   Search { requirements, explorer: Explorer.new(size, favor) }
+}
+
+// Like `new`, but the requirements at the `fixed` positions have to stay. The check always gets
+// them, and no explanation has them. It fails if there's no requirement at one of those positions.
+pub fn Search.with_fixed(
+  take requirements: List<T>,
+  fixed: [Int],
+  favor: Kind = :clash,
+) -> Search<T> fails Refusal {
+  size = requirements.size
+  Search { requirements, explorer: Explorer.new(size, favor, checked_positions(fixed, size)) }
 }
 
 // Returns an explanation that this search hasn't returned before, or none if there are no more.
@@ -164,6 +178,22 @@ fn Search.members_at(self, positions: [Size]) -> List<T> {
   require positions.all(position => position < @requirements.size)
 
   positions.map(position => @requirements[position])
+}
+
+// The marked positions in ascending order, each once.
+fn checked_positions(marks: [Int], size: Size) -> List<Size> fails Refusal {
+  var is_marked = List.filled(size, false)
+  for mark in marks {
+    if not (0 <= mark < size) { fail :no_such_position(mark) }
+    is_marked[mark] = true
+  }
+
+  var positions = List<Size>()
+  for position in 0..size {
+    if is_marked[position] { positions.push(position) }
+  }
+
+  positions
 }
 
 // The claims above are written in terms of these definitions, which are never compiled.

@@ -15,6 +15,7 @@ import ./logarithms { log2_up }
 import ./meaning {
   Check, Kind, kinds_are_dual, nothing_is_smaller, opposite_kinds_meet, supersets_explain,
 }
+import ./questions { all_but, confirm_below, subset_to_check }
 import ./sets { complement, is_ascending, is_below, is_subset, meets, minus }
 import ./shrink { Shrink }
 import ./walk { Walk, hits_all, is_new, less_would_miss }
@@ -25,7 +26,14 @@ pub data Finding { kind: Kind, positions: List<Size> }
 pub type Need = check | work | nothing
 
 // It shrinks explanations of the favored kind, and the walk proposes those of the other.
-pub type Explorer { pub readonly size: Size, pub readonly favor: Kind, walk: Walk, shrink: Shrink? }
+pub type Explorer {
+  pub readonly size: Size,
+  pub readonly favor: Kind,
+  // These are left out of whatever is shrunk, so the walk never learns of them.
+  pub readonly fixed: List<Size>,
+  walk: Walk,
+  shrink: Shrink?,
+}
   claim @walk.size() == @size
   claim every set in @walk.family() { is_ascending(set) and is_below(set, @size) }
   claim every set in @walk.accepted { is_ascending(set) and is_below(set, @size) }
@@ -72,14 +80,14 @@ pub spec fn Explorer.check_limit(self, kind: Kind, count: Int) -> Int {
   if kind == @favor { count * (log2_up(@size) + 2) + 4 } else { 1 }
 }
 
-pub fn Explorer.new(size: Size, favor: Kind) -> Explorer {
+pub fn Explorer.new(size: Size, favor: Kind, take fixed: List<Size> = []) -> Explorer {
   claim result.favor == favor
   claim every kind: Kind { result.listed(kind).size == 0 }
   claim every check: Check {
     if check.size == size { result.agrees_with(check) }
   }
 
-  Explorer { size, favor, walk: Walk.new(size), shrink: none }
+  Explorer { size, favor, fixed, walk: Walk.new(size), shrink: none }
 }
 
 // Whether to call `question` and `answer` next, or `work`, or nothing since the search is over.
@@ -113,30 +121,14 @@ pub fn Explorer.question(self) -> List<Size> {
     }
   }
 
-  subject = @subject()
-  positions = match @favor {
-    :clash => subject
-    :repair => {
-      rest = all_but(subject, @size)
-      prove every check: Check {
-        if check.size == @size { check.explains(:repair, subject) == check.allows(rest) }
-      } by {
-        kinds_are_dual(check, :repair, subject, rest)
-      }
-
-      rest
-    }
-  }
-
-  confirm_below(positions, @size)
-  positions
+  subset_to_check(@favor, @subject(), @fixed, @size)
 }
 
 // The set that may be an explanation of the favored kind.
 fn Explorer.subject(self) -> List<Size> {
   claim is_ascending(result) and is_below(result, @size) and result.size <= @size
 
-  if @shrink is some(shrink) { shrink.trial() } else { all_but(@walk.proposal(), @size) }
+  if @shrink is some(shrink) { shrink.trial() } else { all_but(@walk.proposal() + @fixed, @size) }
 }
 
 // Takes the answer to `question()`, and returns the explanation that it completes, if any.
@@ -193,34 +185,4 @@ pub fn Explorer.answer(edit self, is_consistent: Bool) -> Finding? {
   }
 
   none
-}
-
-// The claims show that this test never fails. It's here because `Search` is generic, so its indexes
-// can only be proved for every type of requirement by a fact that's as plain as this one.
-inline fn confirm_below(positions: [Size], size: Size) {
-  if not positions.all(position => position < size) { never }
-}
-
-// The other positions below `size`, in ascending order.
-fn all_but(positions: [Size], size: Size) -> List<Size> {
-  proved require is_below(positions, size)
-  claim is_ascending(result) and result.size <= size
-  claim every x in result { x < size and not positions.has(x) }
-  claim every x in 0..size { positions.has(x) or result.has(x) }
-
-  var is_left_out = List.filled(size, false)
-  for position in positions {
-    invariant every x, flag in is_left_out {
-      if flag { positions.has(x) }
-    }
-
-    is_left_out[position] = true
-  }
-
-  var others = List<Size>()
-  for position in 0..size {
-    if not is_left_out[position] { others.push(position) }
-  }
-
-  others
 }

@@ -7,12 +7,22 @@ pub fn numbers_below(size: Size) -> List<Int> { List.filled_by(size, i => i) }
 
 pub fn mask_of(members: [Int]) -> Int { members.sum(member => 1 << member) }
 
-pub fn by_trying_every_subset(size: Size, is_consistent: fn(Int) -> Bool) -> Listing {
+pub fn members_of(mask: Int, size: Size) -> List<Int> {
+  numbers_below(size).filter(i => (mask >> i) & 1 == 1)
+}
+
+pub fn by_trying_every_subset(
+  size: Size,
+  is_consistent: fn(Int) -> Bool,
+  fixed: Int = 0,
+) -> Listing {
   everything = (1 << size) - 1
   var listing = Listing { clashes: [], repairs: [] }
   for subset in 0..=everything {
+    if subset & fixed != 0 { continue }
     bits = numbers_below(size).map(i => 1 << i).filter(bit => subset & bit != 0)
-    if not is_consistent(subset) and bits.all(bit => is_consistent(subset - bit)) {
+    together = subset + fixed
+    if not is_consistent(together) and bits.all(bit => is_consistent(together - bit)) {
       listing.clashes.push(subset)
     }
 

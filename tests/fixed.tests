@@ -1,0 +1,97 @@
+import conflicts { Kind, Refusal, Search }
+import ./model {
+  Listing, by_trying_every_subset, mask_of, members_of, monotone_tables, numbers_below,
+}
+
+fn suits_a_vegan(order: [Str]) -> Bool {
+  not (order.has("vegan") and (order.has("cheese") or order.has("ham")))
+}
+
+fn listed(fixed: [Int], favor: Kind) -> List<Text> {
+  var search = Search.with_fixed(["ham", "olives", "vegan", "cheese"], fixed, favor)
+  var lines = List<Text>()
+  while search.next(suits_a_vegan) is some(found) {
+    lines.push("{found.kind.name} {found.members.join("+")} at {found.positions}")
+  }
+
+  lines.sorted()
+}
+
+test "what's fixed is never blamed or dropped" {
+  favor = each(Kind.all)
+  expect listed([2], favor)
+    == ["clash cheese at [3]", "clash ham at [0]", "repair ham+cheese at [0, 3]"]
+  expect listed([0], favor) == ["clash vegan at [2]", "repair vegan at [2]"]
+}
+
+test "fixed requirements that can't hold give one empty clash and no repair" {
+  expect listed([0, 2], each(Kind.all)) == ["clash  at []"]
+}
+
+expect listed([2, 1, 2], :clash) == listed([1, 2], :clash)
+
+test "a mark that matches no requirement is refused" {
+  mark = each(-1, 4, Int.min_value(), Int.max_value())
+  expect listed([0, mark], :clash) fails Refusal.no_such_position(mark)
+  expect Search<Int>.with_fixed([], [0]) fails :no_such_position(0)
+}
+
+// Runs a search to its end, and expects each check to get all that's fixed, in the original order.
+fn by_searching(size: Size, fixed: Int, favor: Kind, is_consistent: fn(Int) -> Bool) -> Listing {
+  var search = Search.with_fixed(numbers_below(size), members_of(fixed, size).reversed(), favor)
+  var listing = Listing { clashes: [], repairs: [] }
+  loop {
+    found = search.next(subset => {
+      expect subset == members_of(mask_of(subset) | fixed, size)
+      is_consistent(mask_of(subset))
+    }) else break
+
+    expect found.members == found.positions.map(position => Int(position))
+    match found.kind {
+      :clash => listing.clashes.push(mask_of(found.members))
+      :repair => listing.repairs.push(mask_of(found.members))
+    }
+  }
+
+  Listing { clashes: listing.clashes.sorted(), repairs: listing.repairs.sorted() }
+}
+
+test "any marks and any monotone check on up to four requirements get what every subset gives" {
+  favor = each(Kind.all)
+  for size in 0..=4 {
+    for answers in monotone_tables(size) {
+      for fixed in 0..1 << size {
+        expected = by_trying_every_subset(size, subset => answers[subset], fixed)
+        expect by_searching(size, fixed, favor, subset => answers[subset]) == expected
+      }
+    }
+  }
+}
+
+type Member = Int where 0 <= it < 10
+
+test "so do small clashes that overlap" (
+  triples: List<(Member, Member, Member)>,
+  marks: [Member; 3],
+  favor: Kind,
+) {
+  clashes = triples.map(((a, b, c)) => (1 << a) | (1 << b) | (1 << c))
+  answers = numbers_below(1024).map(subset => not clashes.any(clash => subset & clash == clash))
+  fixed = (1 << marks[0]) | (1 << marks[1]) | (1 << marks[2])
+  expected = by_trying_every_subset(10, subset => answers[subset], fixed)
+  expect by_searching(10, fixed, favor, subset => answers[subset]) == expected
+}
+
+test "even a check that contradicts itself can't get what's fixed blamed or left out" (
+  replies: [Bool; 32],
+  fixed: u8,
+  favor: Kind,
+) {
+  var asked = 0
+  listing = by_searching(8, fixed, favor, _ => {
+    asked += 1
+    replies[asked % 32]
+  })
+
+  expect (listing.clashes + listing.repairs).all(set => set & fixed == 0)
+}
