@@ -37,6 +37,17 @@ pub fn Branch.assess(self, family: [List<Size>], weights: [Weight], limit: i128)
   :undecided(most_wanted(family, roles, estimate.spare) else return :hopeless)
 }
 
+// The lightest element of a set that's neither chosen nor barred.
+pub fn Branch.lightest_open(self, set: [Size], weights: [Weight]) -> Size? {
+  roles = @roles(weights.size)
+  set.filter(element => roles[element] == :open).min_by(element => weights[element])
+}
+
+// Whether this is the only chosen element that a set has.
+pub fn Branch.is_sole_hit(self, element: Size, set: [Size]) -> Bool {
+  set.has(element) and @chosen.all(other => other == element or not set.has(other))
+}
+
 fn Branch.roles(self, size: Size) -> List<Role> {
   var roles = List.filled(size, Role.open)
   for element in @chosen { roles[element] = :chosen }
