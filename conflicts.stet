@@ -8,8 +8,11 @@ pub module
 
 must not panic
 
+part ranked
+
 import ./core/explorer { Explorer }
 import ./core/meaning { Check }
+import ./core/ranker { Cost, Ranker }
 import ./core/sets { is_ascending, is_below }
 import ./core/walk { Walk }
 
@@ -27,7 +30,14 @@ pub data Explanation<T> {
 pub type Progress<T> = found(Explanation<T>) | paused | finished
 
 // Why a search wasn't started.
-pub type Refusal = no_such_position(Int)
+pub type Refusal =
+  // This was marked as fixed, and no requirement is there.
+  | no_such_position(Int)
+  // So many costs were given, and there isn't one for each requirement.
+  | wrong_number_of_costs(Size)
+  // The cost at this position is below 0 or above 1,000,000,000.
+  | cost_out_of_range_at(Size)
+  | negative_ceiling(i128)
 
 // A search that's under way. It's an ordinary value, so you can keep it for later, or copy it.
 pub type Search<T: Copy> {
@@ -160,11 +170,11 @@ fn Search.step<T: Copy, E>(edit self, is_consistent: fn([T]) -> Bool fails E) ->
   }
 
   // Nothing changes until the check has answered, so its failure can't spoil the search.
-  answer = ask(@members_at(@explorer.question()), is_consistent)
+  answer = ask(members_at(@requirements, @explorer.question()), is_consistent)
   found = try @explorer.answer(answer)
   Explanation {
     kind: found.kind,
-    members: @members_at(found.positions),
+    members: members_at(@requirements, found.positions),
     positions: found.positions,
   }
 }
@@ -174,10 +184,10 @@ fn ask<T: Copy, E>(subset: [T], is_consistent: fn([T]) -> Bool fails E) -> Bool 
   is_consistent(subset)
 }
 
-fn Search.members_at(self, positions: [Size]) -> List<T> {
-  require positions.all(position => position < @requirements.size)
+fn members_at<T: Copy>(requirements: [T], positions: [Size]) -> List<T> {
+  require positions.all(position => position < requirements.size)
 
-  positions.map(position => @requirements[position])
+  positions.map(position => requirements[position])
 }
 
 // The marked positions in ascending order, each once.
