@@ -1,0 +1,128 @@
+// Runs large ranked searches, and compares what they list with the known answers. Each is limited
+// to about three times the steps that it needs, so a search that loses its way fails on any
+// machine.
+import conflicts { Kind, RankedExplanation, RankedSearch }
+
+data WrongAnswer { search: Text }
+data TooSlow { search: Text }
+
+// Lists `count` explanations, or all that there are if that's fewer.
+fn run(
+  name: Str,
+  take search: RankedSearch<Int>,
+  count: Size,
+  max_steps: Size,
+  is_consistent: fn([Int]) -> Bool,
+) -> List<RankedExplanation<Int>> {
+  start = Clock.monotonic()
+  var listed = List<RankedExplanation<Int>>(), steps = 0
+  while listed.size < count {
+    match search.next_within(1, is_consistent) {
+      :found(found) => listed.push(found)
+      :paused => {}
+      :finished => break
+    }
+
+    steps += 1
+    if steps > max_steps { fail TooSlow { search: name } }
+  }
+
+  took = Clock.monotonic() - start
+  Console.print("{name}: {listed.size} listed, {steps} steps, {took}")
+  if took > 10s { fail TooSlow { search: name } }
+  if Set.of(listed.map(found => found.members)).size != listed.size {
+    fail WrongAnswer { search: name }
+  }
+
+  listed
+}
+
+fn confirm(name: Str, is_right: Bool) {
+  if not is_right { fail WrongAnswer { search: name } }
+}
+
+fn costs_of(listed: [RankedExplanation<Int>]) -> List<Int> { listed.map(found => Int(found.cost)) }
+
+fn numbers_below(size: Size) -> List<Int> { List.filled_by(size, i => i) }
+
+fn start_of(booking: Int) -> Int { 24 * (booking % 5) + 8 + 7 * booking % 11 }
+
+fn is_under_way(booking: Int, hour: Int) -> Bool {
+  start_of(booking) <= hour < start_of(booking) + 1 + booking % 3
+}
+
+fn fit_three_rooms(bookings: [Int]) -> Bool {
+  bookings.all(new => bookings.count(other => is_under_way(other, start_of(new))) <= 3)
+}
+
+fn timetable() {
+  bookings = numbers_below(100)
+  costs = bookings.map(booking => 1 + booking % 7)
+  repairs = run("repairs", RankedSearch.new(bookings, :repair, costs), 4, 5000, fit_three_rooms)
+  confirm(
+    "repairs",
+    costs_of(repairs) == [38, 39, 39, 40]
+      and repairs[0].members
+        == [7, 8, 28, 29, 35, 37, 43, 49, 50, 56, 58, 59, 64, 65, 70, 71, 77, 86, 92, 98],
+  )
+
+  search = RankedSearch.new(bookings, :clash, ceiling: 4)
+  clashes = run("collisions", search, 100, 80_000, fit_three_rooms)
+  confirm("collisions", costs_of(clashes) == List.filled(69, 4))
+  confirm(
+    "collisions",
+    clashes.all(found => found.members.size == 4 and not fit_three_rooms(found.members)),
+  )
+
+  // Every choice ties, and there are billions of them.
+  for cost in [0, 1] {
+    for kind in Kind.all {
+      name = "a {kind.name} where each costs {cost}"
+      tied = RankedSearch.new(bookings, kind, List.filled(100, cost))
+      size = if kind == :clash { 4 } else { 16 }
+      confirm(
+        name,
+        costs_of(run(name, tied, 4, 20_000, fit_three_rooms)) == List.filled(4, size * cost),
+      )
+    }
+  }
+}
+
+fn have_own_slots(bookings: [Int], per_slot: Int) -> Bool {
+  Set.of(bookings.map(booking => booking / per_slot)).size == bookings.size
+}
+
+fn slots() {
+  search = RankedSearch.new(numbers_below(198), :clash, ceiling: 2)
+  pairs = run("66 slots", search, 999, 180_000, bookings => have_own_slots(bookings, 3))
+  confirm("66 slots", costs_of(pairs) == List.filled(198, 2))
+  confirm("66 slots", pairs.all(found => found.members is [a, b] and a / 3 == b / 3))
+
+  tied = RankedSearch.new(numbers_below(200), :repair)
+  repairs = run("2^100 ties", tied, 10, 20_000, bookings => have_own_slots(bookings, 2))
+  confirm("2^100 ties", costs_of(repairs) == List.filled(10, 100))
+}
+
+fn a_million() {
+  size = 1_000_000
+  costs = List.filled_by(size, i => 1_000_000_000 - i)
+  for kind in Kind.all {
+    name = "each {kind.name} in a million"
+    search = RankedSearch.new(numbers_below(size), kind, costs, fixed: numbers_below(500_000))
+    listed = run(
+      name,
+      search,
+      9,
+      150,
+      subset => not (subset.has(7) and subset.has(600_000) and subset.has(900_000)),
+    )
+    expected: List<Int> = if kind == :clash { [1_998_500_000] } else { [999_100_000, 999_400_000] }
+    confirm(name, costs_of(listed) == expected)
+  }
+}
+
+fn main() {
+  timetable()
+  slots()
+  a_million()
+}
