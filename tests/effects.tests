@@ -1,4 +1,4 @@
-import conflicts { Explanation, Kind, Search }
+import conflicts { Explanation, Kind, RankedExplanation, RankedSearch, Search }
 import sim
 import tasks
 
@@ -50,6 +50,28 @@ test "copies that wait for an unreliable solver at the same time each list the r
   expect expected.size == 3 + 4  // Clashes and repairs.
   simulate(() => {
     listings = tasks.map([1, 2, 3], _ => rest_of(search, ask_solver))
+    expect listings == [expected, expected, expected]
+  })
+}
+
+fn rest_of_ranked(
+  take search: RankedSearch<u8>,
+  check: fn([u8]) -> Bool fails NoAnswer,
+) -> List<RankedExplanation<u8>> {
+  var explanations = List<RankedExplanation<u8>>()
+  loop {
+    outcome = search.next(check) catch NoAnswer(_) { continue }
+    explanations.push(outcome else return explanations)
+  }
+}
+
+test "so do copies of a ranked search" with Solver = FakeSolver {} {
+  var search = RankedSearch<u8>.new([120, 200, 150, 60], :repair, [3, 1, 4, 9], fixed: [3])
+  expect search.next_within(3, fits) is :paused
+  expected = rest_of_ranked(search, fits)
+  expect expected.map(found => Int(found.cost)) == [4, 5, 7]
+  simulate(() => {
+    listings = tasks.map([1, 2, 3], _ => rest_of_ranked(search, ask_solver))
     expect listings == [expected, expected, expected]
   })
 }

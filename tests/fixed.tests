@@ -7,13 +7,33 @@ fn suits_a_vegan(order: [Str]) -> Bool {
   not (order.has("vegan") and (order.has("cheese") or order.has("ham")))
 }
 
+data Unavailable {}
+
+// All that's shown before the search finishes. It has to come in the same order with a budget of
+// one step and a check that fails on every third call.
 fn listed(fixed: [Int], favor: Kind) -> List<Text> {
   var search = Search.with_fixed(["ham", "olives", "vegan", "cheese"], fixed, favor)
-  var lines = List<Text>()
-  while search.next(suits_a_vegan) is some(found) {
-    lines.push("{found.kind.name} {found.members.join("+")} at {found.positions}")
+  var troubled = copy search, calls = 0, lines = List<Text>()
+  loop {
+    progress = troubled.next_within(1, order => {
+      calls += 1
+      if calls % 3 == 0 { fail Unavailable {} }
+      suits_a_vegan(order)
+    }) catch Unavailable(_) {
+      continue
+    }
+
+    match progress {
+      :found(found) => {
+        expect search.next(suits_a_vegan) == found
+        lines.push("{found.kind.name} {found.members.join("+")} at {found.positions}")
+      }
+      :paused => {}
+      :finished => break
+    }
   }
 
+  expect search.next(suits_a_vegan) is none
   lines.sorted()
 }
 

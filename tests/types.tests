@@ -1,4 +1,4 @@
-import conflicts { Explanation, Kind, Progress, Search }
+import conflicts { Explanation, Kind, Progress, RankedExplanation, RankedSearch, Search }
 
 test "the lines of a text can be the requirements" {
   order: Text = "ham\nolives\nvegan"
@@ -56,4 +56,26 @@ test "any type gets the explanations that numbers do" (costs: Costs, favor: Kind
   var lent = List<read Ticket>()
   for ticket in tickets { lent.push(ticket) }
   expect_the_same_as_for_numbers(lent, favor, ticket => ticket.cost)
+}
+
+// Like `list_all`, this only compiles while nothing asks more of T than Copy.
+fn cheapest_repair<T: Copy>(
+  take requirements: List<T>,
+  is_consistent: fn([T]) -> Bool,
+) -> RankedExplanation<T>? {
+  var search = RankedSearch.new(requirements, :repair, fixed: [0])
+  search.next(is_consistent)
+}
+
+test "borrowed requirements can be fixed and ranked" {
+  order: Text = "ham\nvegan"
+  expect cheapest_repair(order.lines(), lines => lines.size < 2)?.members == ["vegan"]
+
+  var search = Search.with_fixed(order.lines(), [1])
+  expect search.next(lines => lines.size < 2)?.members == ["ham"]
+
+  tickets = [Ticket { cost: 200 }, Ticket { cost: 50 }, Ticket { cost: 150 }]
+  var lent = List<read Ticket>()
+  for ticket in tickets { lent.push(ticket) }
+  expect cheapest_repair(lent, subset => subset.sum(ticket => ticket.cost) <= 300)?.positions == [2]
 }
