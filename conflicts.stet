@@ -13,7 +13,7 @@ part ranked
 import ./core/explorer { Explorer }
 import ./core/meaning { Check }
 import ./core/ranker { Cost, Ranker }
-import ./core/sets { is_ascending, is_below }
+import ./core/sets { have_same_members, is_ascending, is_below, is_subset, meets }
 import ./core/walk { Walk }
 
 // Either `:clash` or `:repair`.
@@ -51,9 +51,10 @@ pub type Search<T: Copy> {
 // what's listed in the end. The search stores each explanation of that kind, and none of the other.
 pub fn Search.new(take requirements: List<T>, favor: Kind = :clash) -> Search<T> {
   claim identical(result.requirements, old requirements) and result.explorer.favor == favor
+  claim result.explorer.fixed.is_empty()
   claim every kind: Kind { result.listed(kind).size == 0 }
   claim every check: Check {
-    if check.size == old requirements.size { result.agrees_with(check) }
+    if check.size == old requirements.size and check.fixed.is_empty() { result.agrees_with(check) }
   }
 
   size = requirements.size
@@ -67,6 +68,19 @@ pub fn Search.with_fixed(
   fixed: [Int],
   favor: Kind = :clash,
 ) -> Search<T> fails Refusal {
+  claim succeeds == is_below(fixed, old requirements.size)
+  claim if succeeds {
+    identical(result.requirements, old requirements)
+      and result.explorer.favor == favor
+      and have_same_members(result.explorer.fixed, fixed)
+      and (every kind: Kind { result.listed(kind).size == 0 })
+      and every check: Check {
+        if check.size == old requirements.size and have_same_members(check.fixed, fixed) {
+          result.agrees_with(check)
+        }
+      }
+  }
+
   size = requirements.size
   Search { requirements, explorer: Explorer.new(size, favor, checked_positions(fixed, size)) }
 }
@@ -192,14 +206,24 @@ fn members_at<T: Copy>(requirements: [T], positions: [Size]) -> List<T> {
 
 // The marked positions in ascending order, each once.
 fn checked_positions(marks: [Int], size: Size) -> List<Size> fails Refusal {
+  claim succeeds == is_below(marks, size)
+  claim if succeeds { is_ascending(result) and have_same_members(result, marks) }
+
   var is_marked = List.filled(size, false)
-  for mark in marks {
+  for at, mark in marks {
+    invariant is_marked.size == size and is_below(marks[..at], size)
+    invariant every x, flag in is_marked { flag == marks[..at].has(x) }
+
     if not (0 <= mark < size) { fail :no_such_position(mark) }
     is_marked[mark] = true
   }
 
   var positions = List<Size>()
   for position in 0..size {
+    invariant is_ascending(positions)
+    invariant every x in positions { x < position and is_marked[x] }
+    invariant every x in 0..position { positions.has(x) == is_marked[x] }
+
     if is_marked[position] { positions.push(position) }
   }
 
@@ -222,8 +246,8 @@ internal spec fn Search.listed(self, kind: Kind) -> [List<Size>] { @explorer.lis
 // Whether all that the search has concluded is true of this check.
 internal spec fn Search.agrees_with(self, check: Check) -> Bool { @explorer.agrees_with(check) }
 
-// Whether the search has the same requirements and favor as before, and has concluded nothing false
-// since.
+// Whether the search has the same requirements, favor and fixed positions as before, and has
+// concluded nothing false since.
 spec fn Search.follows<T: Copy, E>(
   self,
   before: Search<T>,
@@ -231,6 +255,7 @@ spec fn Search.follows<T: Copy, E>(
 ) -> Bool {
   identical(@requirements, before.requirements)
     and @explorer.favor == before.explorer.favor
+    and @explorer.fixed == before.explorer.fixed
     and every check: Check {
       if before.agrees_with(check) and behaves_as(is_consistent, @requirements, check) {
         @agrees_with(check)
@@ -247,6 +272,7 @@ spec fn behaves_as<T: Copy, E>(
   every positions: List<Size> {
     if is_ascending(positions)
         and is_below(positions, requirements.size)
+        and is_subset(check.fixed, positions)
         and is_consistent(positions.map(position => requirements[position])) returns answer {
       answer == check.allows(positions)
     }
@@ -260,6 +286,7 @@ spec fn Search.has_listed(self, before: Search<T>, news: Explanation<T>?) -> Boo
       @listed(kind) == before.listed(kind) + [found.positions]
         and not before.listed(kind).has(found.positions)
         and is_below(found.positions, @requirements.size)
+        and not meets(found.positions, @explorer.fixed)
         and identical(found.members, found.positions.map(position => @requirements[position]))
     } else {
       @listed(kind) == before.listed(kind)

@@ -5,9 +5,9 @@
 import ./conflicts { Kind, Progress, Search }
 import ./core/explorer { nothing_is_missed, what_is_listed }
 import ./core/meaning { Check, opposite_kinds_meet }
-import ./core/sets { complement, is_ascending, is_below, meets, minus }
+import ./core/sets { complement, is_ascending, is_below, is_subset, meets, minus }
 
-// It can't hold, and without any one member it can.
+// It can't hold with what's fixed, and without any one member it can.
 spec fn is_minimal_clash(check: Check, set: [Int]) -> Bool {
   is_ascending(set)
     and is_below(set, check.size)
@@ -42,22 +42,31 @@ pub fn list(check: Check, favor: Kind, calls: [Call]) -> Listing {
   require check.size <= Size.max_items()
   claim terminates
   claim never panics
-  claim every clash in result.clashes { is_minimal_clash(check, clash) }
-  claim every repair in result.repairs { is_minimal_repair(check, repair) }
-  claim has_no_repeats(result.clashes) and has_no_repeats(result.repairs)
-  claim every repair in result.repairs {
-    every clash in result.clashes { meets(repair, clash) }
+  claim succeeds == is_below(check.fixed, check.size)
+  claim if succeeds {
+    (every clash in result.clashes { is_minimal_clash(check, clash) })
+      and every repair in result.repairs { is_minimal_repair(check, repair) }
   }
 
-  claim not result.has_reopened
-  claim if result.is_finished {
+  claim if succeeds {
+    has_no_repeats(result.clashes) and has_no_repeats(result.repairs)
+  }
+
+  claim if succeeds {
+    every repair in result.repairs {
+      every clash in result.clashes { meets(repair, clash) }
+    }
+  }
+
+  claim if succeeds { not result.has_reopened }
+  claim if succeeds and result.is_finished {
     every set: List<Size> {
       result.clashes.has(set) == is_minimal_clash(check, set)
         and result.repairs.has(set) == is_minimal_repair(check, set)
     }
   }
 
-  var search = Search.new(List.filled_by(check.size, position => Size(position)), favor)
+  var search = start(check, favor)
   var listing = Listing {}
   for call in calls {
     invariant search.requirements == range_list(0, check.size) and search.agrees_with(check)
@@ -89,6 +98,12 @@ pub fn list(check: Check, favor: Kind, calls: [Call]) -> Listing {
   }
 
   listing
+}
+
+inline fn start(check: Check, favor: Kind) -> Search<Size> {
+  requirements = List.filled_by(check.size, position => Size(position))
+  if check.fixed.is_empty() { return Search.new(requirements, favor) }
+  Search.with_fixed(requirements, check.fixed.map(position => Int(position)), favor)
 }
 
 // Whatever has been done to a search, calling it again and again gets to the end.
@@ -157,6 +172,36 @@ pub fn count_checks(edit search: Search<Size>, max_steps: Size?, replies: [Bool]
   tally
 }
 
+// Makes one call on any search, with a check that gives any replies, as above. Returns whether a
+// fixed requirement was left out of a subset that the check got, or was put in an explanation.
+pub fn mistreats_fixed(edit search: Search<Size>, max_steps: Size?, replies: [Bool]) -> Bool {
+  require every position, requirement in search.requirements { requirement == position }
+  claim not result
+
+  var watch = Watch { fixed: search.explorer.fixed }
+  {
+    if max_steps is some(budget) {
+      progress = search.next_within(budget, subset => watch.reply(subset, replies))
+      if progress is :found(found) { watch.see(found.members) }
+    } else if search.next(subset => watch.reply(subset, replies)) is some(found) {
+      watch.see(found.members)
+    }
+  } catch Unavailable(_) {}
+
+  watch.has_seen_harm
+}
+
+data Watch { fixed: List<Size>, tally: Tally = Tally {}, has_seen_harm: Bool = false }
+
+fn Watch.reply(edit self, subset: [Size], replies: [Bool]) -> Bool {
+  if not @fixed.all(position => subset.has(position)) { @has_seen_harm = true }
+  @tally.reply(replies)
+}
+
+fn Watch.see(edit self, members: [Size]) {
+  if members.any(member => @fixed.has(member)) { @has_seen_harm = true }
+}
+
 fn Tally.reply(edit self, replies: [Bool]) -> Bool {
   if @has_check_failed { @was_asked_after_failing = true }
   reply = replies.get(@answers) else {
@@ -195,8 +240,9 @@ fn answer(check: Check, call: Call, subset: [Size]) -> Bool {
   is_allowed(check, subset)
 }
 
+// Like a user's check, it knows nothing of what's fixed.
 fn is_allowed(check: Check, subset: [Size]) -> Bool {
-  claim result == check.allows(subset)
+  claim if is_subset(check.fixed, subset) { result == check.allows(subset) }
 
   not check.forbidden.any(set => set.all(member => subset.has(member)))
 }

@@ -22,3 +22,19 @@ test "the check that the proofs count with can answer, and can fail" {
   budget: Size? = each(none, 9)
   expect count_checks(edit search, budget, [true]) == failed
 }
+
+test "the calls that the proofs cover can have fixed requirements" {
+  check = Check { size: 4, forbidden: [[0, 1], [1, 2]], fixed: [1] }
+  listing = list(check, each(Kind.all), List.filled(4, Call {}))
+  expect listing.is_finished and listing.clashes.sorted() == [[0], [2]]
+  expect listing.repairs == [[0, 2]]
+}
+
+test "the watch on fixed requirements notices both kinds of harm" {
+  var watch = Watch { fixed: [1] }
+  _ = watch.reply([0, 1], [true])
+  watch.see([0])
+  expect not watch.has_seen_harm
+  if each(true, false) { _ = watch.reply([0], [true, true]) } else { watch.see([1]) }
+  expect watch.has_seen_harm
+}

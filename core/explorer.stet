@@ -16,9 +16,11 @@ import ./meaning {
   Check, Kind, kinds_are_dual, nothing_is_smaller, opposite_kinds_meet, supersets_explain,
 }
 import ./questions { all_but, confirm_below, subset_to_check }
-import ./sets { complement, is_ascending, is_below, is_subset, meets, minus }
+import ./sets {
+  complement, have_same_members, is_ascending, is_below, is_distinct, is_subset, meets, minus,
+}
 import ./shrink { Shrink }
-import ./walk { Walk, hits_all, is_new, less_would_miss }
+import ./walk { Walk, hits_all, is_new, less_would_miss, proposal_is_learned }
 
 // The positions are in ascending order.
 pub data Finding { kind: Kind, positions: List<Size> }
@@ -35,9 +37,15 @@ pub type Explorer {
   shrink: Shrink?,
 }
   claim @walk.size() == @size
+  claim is_distinct(@fixed) and is_below(@fixed, @size)
+  claim every set in @walk.family() { not meets(set, @fixed) }
+  claim if @shrink is some(shrink) { not meets(shrink.members, @fixed) }
   claim every set in @walk.family() { is_ascending(set) and is_below(set, @size) }
   claim every set in @walk.accepted { is_ascending(set) and is_below(set, @size) }
-  claim if @shrink is some(shrink) { is_below(shrink.members, @size) }
+  claim every set in @walk.accepted { set.size <= Size.max_items() }
+  claim if @shrink is some(shrink) {
+    is_ascending(shrink.members) and is_below(shrink.members, @size)
+  }
   claim if @shrink is some(shrink) {
     shrink.members.size <= @size and shrink.answers_allowed(@size) >= 0
   }
@@ -49,12 +57,15 @@ pub type Explorer {
 
 // The explanations of one kind that `answer` has returned.
 pub spec fn Explorer.listed(self, kind: Kind) -> [List<Size>] {
+  claim every set in result { set.size <= Size.max_items() }
+
   if kind == @favor { @walk.family() } else { @walk.accepted }
 }
 
 // Whether all that it has concluded is true of this check.
 pub spec fn Explorer.agrees_with(self, check: Check) -> Bool {
   check.size == @size
+    and have_same_members(check.fixed, @fixed)
     and (every set in @walk.family() { check.explains_minimally(@favor, set) })
     and (every set in @walk.accepted { check.explains_minimally(@favor.other(), set) })
     and if @shrink is some(shrink) { shrink.agrees_with(check, @favor) } else { true }
@@ -81,10 +92,13 @@ pub spec fn Explorer.check_limit(self, kind: Kind, count: Int) -> Int {
 }
 
 pub fn Explorer.new(size: Size, favor: Kind, take fixed: List<Size> = []) -> Explorer {
-  claim result.favor == favor
+  proved require is_distinct(fixed) and is_below(fixed, size)
+  claim result.favor == favor and result.fixed == old fixed
   claim every kind: Kind { result.listed(kind).size == 0 }
   claim every check: Check {
-    if check.size == size { result.agrees_with(check) }
+    if check.size == size and have_same_members(check.fixed, old fixed) {
+      result.agrees_with(check)
+    }
   }
 
   Explorer { size, favor, fixed, walk: Walk.new(size), shrink: none }
@@ -113,10 +127,10 @@ pub fn Explorer.work(edit self) {
 
 // The positions of the subset to check, in ascending order.
 pub fn Explorer.question(self) -> List<Size> {
-  claim is_ascending(result)
+  claim is_ascending(result) and is_subset(@fixed, result)
   claim result.all(position => position < @size)
   claim every check: Check {
-    if check.size == @size {
+    if check.size == @size and have_same_members(check.fixed, @fixed) {
       check.allows(result) == (check.explains(@favor, @subject()) == (@favor == :repair))
     }
   }
@@ -127,14 +141,19 @@ pub fn Explorer.question(self) -> List<Size> {
 // The set that may be an explanation of the favored kind.
 fn Explorer.subject(self) -> List<Size> {
   claim is_ascending(result) and is_below(result, @size) and result.size <= @size
+  claim not meets(result, @fixed)
+  claim if @shrink is none {
+    every x in 0..@size { @fixed.has(x) or result.has(x) != @walk.proposal().has(x) }
+  }
 
-  if @shrink is some(shrink) { shrink.trial() } else { all_but(@walk.proposal() + @fixed, @size) }
+  if @shrink is some(shrink) { shrink.trial() } else { all_but(@walk.proposal(), @fixed, @size) }
 }
 
 // Takes the answer to `question()`, and returns the explanation that it completes, if any.
 pub fn Explorer.answer(edit self, is_consistent: Bool) -> Finding? {
   require @need() == :check
   claim if result is some(found) { found.positions.all(position => position < @size) }
+  claim if result is some(found) { not meets(found.positions, @fixed) }
   claim @work_left() < (old self).work_left()
   claim (old self).answers_allowed() < match result {
     some(found) => @check_limit(found.kind, found.positions.size)
@@ -162,6 +181,7 @@ pub fn Explorer.answer(edit self, is_consistent: Bool) -> Finding? {
     shrink.answer(explains)
   } else if not explains {
     positions = @walk.accept()
+    prove not meets(positions, @fixed) by { proposal_is_learned(old @walk) }
     prove every check: Check {
       if (old self).agrees_with(check) and not check.explains(@favor, (old self).subject()) {
         check.explains_minimally(@favor.other(), positions)

@@ -1,7 +1,7 @@
 // What clashes and repairs are. The claims are written in terms of `Check`, which the search never
 // uses.
 
-import ./sets { complement, is_below, is_subset, meets, minus }
+import ./sets { complement, is_ascending, is_below, is_subset, meets, minus }
 
 pub type Kind = clash | repair
 
@@ -12,11 +12,12 @@ pub fn Kind.other(self) -> Kind {
 // A monotone check on the positions below `size`. It allows a subset unless that has all of some
 // forbidden set. Every monotone check is one of these, since it can forbid each set that it
 // refuses.
-pub data Check { size: Size, forbidden: List<List<Size>> }
+pub data Check { size: Size, forbidden: List<List<Size>>, fixed: List<Size> = [] }
 
+// Whether a subset can hold together with the fixed positions.
 pub spec fn Check.allows(self, subset: [Int]) -> Bool {
   opaque
-  every set in @forbidden { not is_subset(set, subset) }
+  every set in @forbidden { not is_subset(set, subset + @fixed) }
 }
 
 // Whether a set is a clash or a repair, though it may not be a minimal one.
@@ -34,20 +35,24 @@ pub spec fn Check.explains_minimally(self, kind: Kind, set: [Int]) -> Bool {
 }
 
 pub proof fn subsets_are_allowed(check: Check, small: [Int], large: [Int]) {
-  claim if is_subset(small, large) and check.allows(large) { check.allows(small) }
+  require every x in small { large.has(x) or check.fixed.has(x) }
+  claim if check.allows(large) { check.allows(small) }
 }
 
 pub proof fn supersets_explain(check: Check, kind: Kind, small: [Int], large: [Int]) {
   about check.explains(kind, small), check.explains(kind, large)
   claim if is_subset(small, large) and check.explains(kind, small) { check.explains(kind, large) }
 
-  subsets_are_allowed(check, complement(large, check.size), complement(small, check.size))
+  if is_subset(small, large) {
+    subsets_are_allowed(check, small, large)
+    subsets_are_allowed(check, complement(large, check.size), complement(small, check.size))
+  }
 }
 
 // A set is one kind of explanation just when the rest aren't the other kind.
 pub proof fn kinds_are_dual(check: Check, kind: Kind, set: [Int], rest: [Int]) {
   require is_below(set, check.size) and is_below(rest, check.size)
-  require every x in 0..check.size { set.has(x) != rest.has(x) }
+  require every x in 0..check.size { check.fixed.has(x) or set.has(x) != rest.has(x) }
   claim check.explains(kind, set) != check.explains(kind.other(), rest)
   claim check.explains(:repair, set) == check.allows(rest)
 
@@ -68,9 +73,13 @@ pub proof fn opposite_kinds_meet(check: Check, kind: Kind, set: [Int], opposite:
 
 // A minimal explanation has no other of its kind inside it.
 pub proof fn nothing_is_smaller(check: Check, kind: Kind, small: [Int], large: [Int]) {
-  claim if check.explains_minimally(kind, large)
-      and check.explains(kind, small)
-      and is_subset(small, large) {
-    is_subset(large, small)
+  require is_ascending(large) and check.explains_minimally(kind, large)
+  claim if is_ascending(small) and is_subset(small, large) and check.explains(kind, small) {
+    small == large
+  }
+
+  if is_ascending(small) and is_subset(small, large) and check.explains(kind, small) {
+    prove is_subset(large, small)
+    same_members_sorted(small, large, (a, b) => a < b)
   }
 }

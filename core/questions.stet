@@ -1,18 +1,44 @@
 // Turns a search's question, "does this set explain?", into the subset that the check gets.
 
-import ./meaning { Kind }
-import ./sets { is_ascending, is_below }
+import ./meaning { Check, Kind, kinds_are_dual, subsets_are_allowed }
+import ./sets { have_same_members, is_ascending, is_below, is_distinct, is_subset, meets }
 
 // The positions to check, in ascending order, to learn whether a set is a clash or a repair. The
 // set has none of the fixed positions, and the result has them all.
 pub fn subset_to_check(kind: Kind, take set: List<Size>, fixed: [Size], size: Size) -> List<Size> {
+  proved require is_distinct(set) and is_below(set, size)
+  proved require is_distinct(fixed) and is_below(fixed, size) and not meets(set, fixed)
+  claim is_ascending(result) and is_subset(fixed, result)
+  claim result.all(position => position < size)
+  claim every check: Check {
+    if check.size == size and have_same_members(check.fixed, fixed) {
+      check.allows(result) == (check.explains(kind, old set) == (kind == :repair))
+    }
+  }
+
   positions = match kind {
     :clash => {
       set.extend(fixed)
+      prove is_distinct(set)
       if not set.is_sorted() { set.sort() }
       set
     }
-    :repair => all_but(set, size)
+    :repair => all_but(set, [], size)
+  }
+
+  prove is_below(positions, size)
+  prove every x in fixed { positions.has(x) }
+  prove every check: Check {
+    if check.size == size and have_same_members(check.fixed, fixed) {
+      check.allows(positions) == (check.explains(kind, old set) == (kind == :repair))
+    }
+  } by {
+    if kind == :repair {
+      kinds_are_dual(check, :repair, old set, positions)
+    } else {
+      subsets_are_allowed(check, positions, old set)
+      subsets_are_allowed(check, old set, positions)
+    }
   }
 
   confirm_below(positions, size)
@@ -25,21 +51,16 @@ pub inline fn confirm_below(positions: [Size], size: Size) {
   if not positions.all(position => position < size) { never }
 }
 
-// The other positions below `size`, in ascending order.
-pub fn all_but(positions: [Size], size: Size) -> List<Size> {
-  proved require is_below(positions, size)
+// The positions below `size` that are in neither list, in ascending order.
+pub fn all_but(positions: [Size], more: [Size], size: Size) -> List<Size> {
+  proved require is_below(positions, size) and is_below(more, size)
   claim is_ascending(result) and result.size <= size
-  claim every x in result { x < size and not positions.has(x) }
-  claim every x in 0..size { positions.has(x) or result.has(x) }
+  claim every x in result { x < size and not positions.has(x) and not more.has(x) }
+  claim every x in 0..size { positions.has(x) or more.has(x) or result.has(x) }
 
   var is_left_out = List.filled(size, false)
-  for position in positions {
-    invariant every x, flag in is_left_out {
-      if flag { positions.has(x) }
-    }
-
-    is_left_out[position] = true
-  }
+  mark(edit is_left_out, positions)
+  mark(edit is_left_out, more)
 
   var others = List<Size>()
   for position in 0..size {
@@ -47,4 +68,17 @@ pub fn all_but(positions: [Size], size: Size) -> List<Size> {
   }
 
   others
+}
+
+fn mark(edit flags: List<Bool>, positions: [Size]) {
+  proved require is_below(positions, flags.size)
+  claim flags.size == old flags.size
+  claim every x, flag in flags { flag == ((old flags)[x] or positions.has(x)) }
+
+  for at, position in positions {
+    invariant flags.size == old flags.size
+    invariant every x, flag in flags { flag == ((old flags)[x] or positions[..at].has(x)) }
+
+    flags[position] = true
+  }
 }

@@ -89,7 +89,7 @@ pub fn Ranker.answer(edit self, is_consistent: Bool) -> List<Size>? {
     confirm_below(positions, @costs.size)
     return positions
   } else {
-    @shrink = Shrink.new(@best_first(all_but(@frontier.proposal() + @fixed, @costs.size)))
+    @shrink = Shrink.new(@best_first(all_but(@frontier.proposal(), @fixed, @costs.size)))
   }
 
   if @shrink is some(shrink) and shrink.is_minimal() {

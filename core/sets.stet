@@ -4,9 +4,17 @@ pub spec fn is_subset(a: [Int], b: [Int]) -> Bool {
   every x in a { b.has(x) }
 }
 
+pub spec fn have_same_members(a: [Int], b: [Int]) -> Bool { is_subset(a, b) and is_subset(b, a) }
+
 // Whether two sets share a member.
 pub spec fn meets(a: [Int], b: [Int]) -> Bool {
   any x in a { b.has(x) }
+}
+
+pub spec fn is_distinct(elements: [Int]) -> Bool {
+  every j in 0..elements.size {
+    every i in 0..j { elements[i] != elements[j] }
+  }
 }
 
 pub spec fn is_ascending(set: [Int]) -> Bool {

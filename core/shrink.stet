@@ -9,7 +9,7 @@
 
 import ./logarithms { log2_down, log2_up, logarithms_never_fall }
 import ./meaning { Check, Kind, supersets_explain }
-import ./sets { is_ascending, is_subset, minus }
+import ./sets { is_ascending, is_distinct, is_subset, minus }
 
 pub type Shrink {
   // These always explain.
@@ -23,7 +23,7 @@ pub type Shrink {
   stride: Size,
 }
   claim @suspects <= @unsettled <= @members.size and @suspects != 1 and @stride >= 1
-  claim is_ascending(@members)
+  claim is_distinct(@members)
 
 // What the comments on the fields say is true of this check.
 pub spec fn Shrink.agrees_with(self, check: Check, kind: Kind) -> Bool {
@@ -61,7 +61,7 @@ spec fn without_run(members: [Int], end: Int, count: Int) -> [Int] {
 }
 
 pub fn Shrink.new(take members: List<Size>) -> Shrink {
-  proved require is_ascending(members)
+  proved require is_distinct(members)
   claim result.members == old members
   claim every size: Size { result.answers_allowed(size) >= 0 }
   claim every check: Check, kind: Kind {
@@ -88,6 +88,7 @@ pub fn Shrink.answer(edit self, explains: Bool) {
   require not @is_minimal()
   claim is_subset(@members, old @members) and @work_left() < (old self).work_left()
   claim @members.size <= old @members.size
+  claim if is_ascending(old @members) { is_ascending(@members) }
   claim every size: Size {
     if old @members.size <= size { @answers_allowed(size) > (old self).answers_allowed(size) }
   }

@@ -13,7 +13,7 @@
 part lemmas/walk
 
 import ./cover { Cover, are_all_needed, is_needed }
-import ./sets { is_ascending, is_below, is_subset, meets, minus }
+import ./sets { is_ascending, is_below, is_distinct, is_subset, meets, minus }
 
 pub type State = proposing | moving | finished
 
@@ -220,12 +220,6 @@ spec fn mirrors(flags: [Bool], elements: [Int]) -> Bool {
       if flags[element] { elements.has(element) }
     })
     and is_distinct(elements)
-}
-
-spec fn is_distinct(elements: [Int]) -> Bool {
-  every j in 0..elements.size {
-    every i in 0..j { elements[i] != elements[j] }
-  }
 }
 
 spec fn never_falls(counts: [Int], limit: Int) -> Bool {

@@ -7,7 +7,7 @@ proof fn proposal_is_minimal(check: Check, kind: Kind, walk: Walk, rest: [Size],
   require walk.state == :proposing
   require is_subset(proposal, walk.proposal()) and is_subset(walk.proposal(), proposal)
   require is_below(rest, walk.size())
-  require every x in 0..walk.size() { rest.has(x) != walk.proposal().has(x) }
+  require every x in 0..walk.size() { check.fixed.has(x) or rest.has(x) != walk.proposal().has(x) }
   claim if check.size == walk.size()
       and not check.explains(kind, rest)
       and (every set in walk.family() { check.explains(kind, set) }) {
@@ -44,9 +44,11 @@ pub proof fn nothing_is_missed(explorer: Explorer, check: Check, kind: Kind, set
 
   if is_ascending(set) and is_below(set, check.size) and check.explains_minimally(kind, set) {
     one_is_inside(explorer, check, kind, set)
-    if explorer.listed(kind).first_where(known => is_subset(known, set)) is some(known) {
+    what_is_listed(explorer, check, kind)
+    prove every known in explorer.listed(kind) {
+      if is_subset(known, set) { known == set }
+    } by {
       nothing_is_smaller(check, kind, known, set)
-      same_members_sorted(known, set, (a, b) => a < b)
     }
   }
 }

@@ -73,3 +73,10 @@ pub proof fn less_would_miss(walk: Walk, smaller: [Int], lost: Size) {
     and is_subset(smaller, walk.proposal())
   claim not hits_all(smaller, walk.family())
 }
+
+// Each element of a proposal comes from a set of the family.
+pub proof fn proposal_is_learned(walk: Walk) {
+  claim every element in walk.proposal() {
+    any set in walk.family() { set.has(element) }
+  }
+}
