@@ -34,6 +34,15 @@ pub spec fn Check.explains_minimally(self, kind: Kind, set: [Int]) -> Bool {
   @explains(kind, set) and every member in set { not @explains(kind, minus(set, member)) }
 }
 
+// What a set of positions costs.
+pub spec fn price(set: [Int], costs: [Int]) -> Int {
+  set.sum(position => costs.get(position) else 0)
+}
+
+pub spec fn is_within(cost: Int, ceiling: i128?) -> Bool {
+  ceiling is not some(most) or cost <= most
+}
+
 pub proof fn subsets_are_allowed(check: Check, small: [Int], large: [Int]) {
   require every x in small { large.has(x) or check.fixed.has(x) }
   claim if check.allows(large) { check.allows(small) }

@@ -1,0 +1,95 @@
+// Why the lightest hitting sets are the cheapest explanations.
+
+part of ranker
+
+// The members that cost 0 weigh less in all than a cost of 1 does.
+proof fn weight_follows_cost(set: [Int], weights: [Weight], costs: [Cost]) {
+  require are_scaled(weights, costs) and is_distinct(set) and is_below(set, costs.size)
+
+  spec scaled = price(set, costs) * (costs.size + 1)
+  claim scaled <= weigh(set, weights) <= scaled + costs.size
+  claim weigh(set, weights) <= costs.size * (1 << 78)
+
+  pigeonhole_in_range(set, position => position, 0, costs.size)
+  sum_bounds(set, position => weight_at(position, weights), 0, 1 << 78)
+  each_adds_its_cost(set, weights, costs)
+}
+
+proof fn each_adds_its_cost(set: [Int], weights: [Weight], costs: [Cost]) {
+  decreases set.size
+  require are_scaled(weights, costs) and is_below(set, costs.size)
+
+  spec scaled = price(set, costs) * (costs.size + 1)
+  claim scaled <= weigh(set, weights) <= scaled + set.size
+
+  if set.size > 0 { each_adds_its_cost(set[..set.size - 1], weights, costs) }
+}
+
+proof fn limit_follows_ceiling(weight: Int, cost: Int, scale: Scale, ceiling: i128?) {
+  require cost * scale <= weight < (cost + 1) * scale and 0 <= weight <= 1 << 126
+  require is_within(0, ceiling)
+  claim (weight <= limit_of(ceiling, scale)) == is_within(cost, ceiling)
+}
+
+// Each element of a proposal is all that hits some opposite explanation, so none is needless.
+proof fn proposal_is_minimal(check: Check, kind: Kind, frontier: Frontier, proposal: [Size]) {
+  require frontier.state == :proposing and have_same_members(proposal, frontier.proposed())
+  require check.size == frontier.weights.size and check.explains(kind, frontier.proposed())
+  require every set in frontier.family { check.explains(kind.other(), set) }
+  claim check.explains_minimally(kind, proposal)
+
+  what_is_proposed(frontier)
+  prove every member in proposal { not check.explains(kind, minus(proposal, member)) } by {
+    prove any set in frontier.family { not meets(minus(proposal, member), set) }
+    if frontier.family.first_where(set => not meets(minus(proposal, member), set)) is some(set) {
+      opposite_kinds_meet(check, kind, minus(proposal, member), set)
+    }
+  }
+}
+
+pub proof fn what_is_ranked(ranker: Ranker, check: Check) {
+  require ranker.agrees_with(check)
+  claim every set in ranker.listed() {
+    is_ascending(set) and is_below(set, check.size) and check.explains_minimally(ranker.kind, set)
+  }
+}
+
+// A minimal explanation that isn't listed costs no less than those that are. Once the search is
+// over, it's above the ceiling.
+pub proof fn nothing_is_skipped(ranker: Ranker, check: Check, set: List<Size>) {
+  require ranker.agrees_with(check) and set.size <= Size.max_items()
+
+  spec is_missing = is_ascending(set)
+    and is_below(set, check.size)
+    and check.explains_minimally(ranker.kind, set)
+    and not ranker.listed().has(set)
+  claim if is_missing {
+    every earlier in ranker.listed() { price(earlier, ranker.costs) <= price(set, ranker.costs) }
+  }
+
+  claim if is_missing and ranker.need() == :nothing {
+    not is_within(price(set, ranker.costs), ranker.ceiling)
+  }
+
+  if is_missing {
+    frontier = ranker.frontier
+    prove every known in frontier.family { meets(set, known) } by {
+      opposite_kinds_meet(check, ranker.kind, set, known)
+    }
+
+    prove every earlier in frontier.accepted { not is_subset(earlier, set) } by {
+      nothing_is_smaller(check, ranker.kind, earlier, set)
+    }
+
+    prove is_new(set, frontier.family, frontier.accepted)
+    weight_follows_cost(set, frontier.weights, ranker.costs)
+    prove every earlier in frontier.accepted {
+      price(earlier, ranker.costs) <= price(set, ranker.costs)
+    } by {
+      weight_follows_cost(earlier, frontier.weights, ranker.costs)
+      prove weigh(earlier, frontier.weights) <= weigh(set, frontier.weights)
+    }
+
+    if frontier.state == :finished { none_is_left(frontier, set) }
+  }
+}
