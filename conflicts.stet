@@ -11,7 +11,8 @@ must not panic
 part ranked
 
 import ./core/explorer { Explorer }
-import ./core/meaning { Check }
+import ./core/frontier { Frontier }
+import ./core/meaning { Check, is_within, price }
 import ./core/ranker { Cost, Ranker }
 import ./core/sets { have_same_members, is_ascending, is_below, is_subset, meets }
 import ./core/walk { Walk }
@@ -233,7 +234,9 @@ fn checked_positions(marks: [Int], size: Size) -> List<Size> fails Refusal {
 // The claims above are written in terms of these definitions, which are never compiled.
 
 // How many checks and moves this call has made so far.
-spec fn steps_taken() -> Int { ask.calls.size + Walk.advance.calls.size }
+spec fn steps_taken() -> Int {
+  ask.calls.size + Walk.advance.calls.size + Frontier.advance.calls.size
+}
 
 // Whether the search is nearer its end than it was. That can't happen forever.
 spec fn Search.is_further_than(self, before: Search<T>) -> Bool {

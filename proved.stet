@@ -2,9 +2,12 @@
 // calls that a user would, with any monotone check at all, and states the spec's rules about what
 // comes out.
 
-import ./conflicts { Kind, Progress, Search }
+part proved_ranked
+
+import ./conflicts { Kind, Progress, RankedProgress, RankedSearch, Search }
 import ./core/explorer { nothing_is_missed, what_is_listed }
 import ./core/meaning { Check, opposite_kinds_meet }
+import ./core/ranker { nothing_is_skipped, what_is_ranked }
 import ./core/sets { complement, is_ascending, is_below, is_subset, meets, minus }
 
 // It can't hold with what's fixed, and without any one member it can.

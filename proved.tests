@@ -38,3 +38,12 @@ test "the watch on fixed requirements notices both kinds of harm" {
   if each(true, false) { _ = watch.reply([0], [true, true]) } else { watch.see([1]) }
   expect watch.has_seen_harm
 }
+
+test "the ranked calls that the proofs cover can list everything" {
+  check = Check { size: 5, forbidden: [[0, 1], [1, 2, 4], [3]], fixed: [4] }
+  request = Request { kind: :repair, costs: [2, 5, 1, 0, 9] }
+  troubled: List<Call> = [Call { max_steps: 1 }, Call { fails_on: [[0, 1, 2, 3, 4]] }]
+  expect rank(check, request, troubled) == Ranking {}
+  expect rank(check, request, troubled + List.filled(3, Call {}) + troubled)
+    == Ranking { sets: [[0, 2, 3], [1, 3]], costs: [3, 5], is_finished: true }
+}

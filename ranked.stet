@@ -33,6 +33,23 @@ pub fn RankedSearch.new(
   ceiling: i128? = none,
   fixed: [Int] = [],
 ) -> RankedSearch<T> fails Refusal {
+  spec size_given = old requirements.size
+  claim succeeds
+    == (are_costs(costs, size_given) and is_within(0, ceiling) and is_below(fixed, size_given))
+  claim if succeeds {
+    identical(result.requirements, old requirements)
+      and result.ranker.kind == kind
+      and stands_for(result.ranker.costs, costs)
+      and result.ranker.ceiling == ceiling
+      and have_same_members(result.ranker.fixed, fixed)
+      and result.ranker.listed().size == 0
+      and every check: Check {
+        if check.size == size_given and have_same_members(check.fixed, fixed) {
+          result.ranker.agrees_with(check)
+        }
+      }
+  }
+
   if ceiling is some(most) and most < 0 { fail :negative_ceiling(most) }
   size = requirements.size
   ranker = Ranker.new(kind, checked_costs(costs, size), ceiling, checked_positions(fixed, size))
@@ -45,7 +62,24 @@ pub fn RankedSearch.next<T: Copy, E>(
   edit self,
   is_consistent: fn([T]) -> Bool fails E,
 ) -> RankedExplanation<T>? fails E {
+  claim @follows(old self, is_consistent)
+  claim if succeeds { @has_listed(old self, result) } else { @has_listed(old self, none) }
+  claim if succeeds and result is none { @is_finished() }
+  claim if succeeds and result is not none { @is_further_than(old self) }
+
+  // A search that has finished stays finished, and calls the check no more.
+  claim if (old self).is_finished() {
+    succeeds and result is none and identical(self, old self) and steps_taken() == 0
+  } except [is_consistent]
+
   while not @is_finished() {
+    spec left = @ranker.work_left()
+
+    decreases (left.0, left.1, left.2, left.3)
+    invariant @follows(old self, is_consistent) and @has_listed(old self, none)
+    invariant @ranker.work_left() <= (old @ranker).work_left()
+    invariant if (old self).is_finished() { identical(self, old self) and steps_taken() == 0 }
+
     if @step(is_consistent) is some(found) { return found }
   }
 
@@ -59,7 +93,33 @@ pub fn RankedSearch.next_within<T: Copy, E>(
   max_steps: Size,
   is_consistent: fn([T]) -> Bool fails E,
 ) -> RankedProgress<T> fails E {
-  for _ in 0..max_steps {
+  claim @follows(old self, is_consistent)
+  claim if succeeds and result is :found(found) {
+    @has_listed(old self, found)
+  } else {
+    @has_listed(old self, none)
+  }
+
+  claim if succeeds and result is :finished { @is_finished() }
+
+  // It keeps to the budget, and only pauses once that's spent.
+  claim steps_taken() <= max_steps except [is_consistent]
+  claim if succeeds and result is :paused {
+    steps_taken() == max_steps and not @is_finished()
+  } except [is_consistent]
+
+  claim if succeeds and max_steps > 0 and result is not :finished { @is_further_than(old self) }
+
+  // It does nothing if the search has finished, or if there's no budget.
+  claim if (old self).is_finished() or max_steps == 0 {
+    succeeds and result is not :found(_) and identical(self, old self) and steps_taken() == 0
+  } except [is_consistent]
+
+  for done in 0..max_steps {
+    invariant @follows(old self, is_consistent) and @has_listed(old self, none)
+    invariant steps_taken() == done and (done == 0 or not (old self).is_finished())
+    invariant if done == 0 { identical(self, old self) } else { @is_further_than(old self) }
+
     if @is_finished() { break }
     if @step(is_consistent) is some(found) { return :found(found) }
   }
@@ -74,6 +134,10 @@ fn RankedSearch.step<T: Copy, E>(
   is_consistent: fn([T]) -> Bool fails E,
 ) -> RankedExplanation<T>? fails E {
   require not @is_finished()
+  claim @follows(old self, is_consistent)
+  claim if succeeds { @has_listed(old self, result) } else { identical(self, old self) }
+  claim if succeeds { @is_further_than(old self) }
+  claim steps_taken() == 1 except [is_consistent]
 
   if @ranker.need() == :work {
     @ranker.work()
@@ -92,12 +156,73 @@ fn RankedSearch.step<T: Copy, E>(
 }
 
 fn checked_costs(costs: [Int]?, size: Size) -> List<Cost> fails Refusal {
+  claim succeeds == are_costs(costs, size)
+  claim if succeeds { result.size == size and stands_for(result, costs) }
+
   given = costs else return List.filled(size, Cost(1))
   if given.size != size { fail :wrong_number_of_costs(given.size) }
   var checked = List<Cost>()
   for position, cost in given {
+    invariant checked == given[..position]
+
     checked.push(Cost.of(cost) else fail :cost_out_of_range_at(position))
   }
 
   checked
+}
+
+// The claims above are written in terms of these definitions, which are never compiled.
+
+spec fn are_costs(costs: [Int]?, size: Int) -> Bool {
+  costs is not some(given)
+    or (given.size == size and every cost in given { 0 <= cost <= 1_000_000_000 })
+}
+
+// Whether these are the costs that were given, or are all 1 if none were.
+spec fn stands_for(used: [Int], costs: [Int]?) -> Bool {
+  if costs is some(given) {
+    used == given
+  } else {
+    every cost in used { cost == 1 }
+  }
+}
+
+// Whether the search is nearer its end than it was. That can't happen forever.
+spec fn RankedSearch.is_further_than(self, before: RankedSearch<T>) -> Bool {
+  @ranker.work_left() < before.ranker.work_left()
+}
+
+// Whether it's looking for the same thing as before, and has concluded nothing false since.
+spec fn RankedSearch.follows<T: Copy, E>(
+  self,
+  before: RankedSearch<T>,
+  is_consistent: fn([T]) -> Bool fails E,
+) -> Bool {
+  identical(@requirements, before.requirements)
+    and @ranker.kind == before.ranker.kind
+    and @ranker.costs == before.ranker.costs
+    and @ranker.ceiling == before.ranker.ceiling
+    and @ranker.fixed == before.ranker.fixed
+    and every check: Check {
+      if before.ranker.agrees_with(check) and behaves_as(is_consistent, @requirements, check) {
+        @ranker.agrees_with(check)
+      }
+    }
+}
+
+// Whether the search has listed just this since `before`, and had never listed it.
+spec fn RankedSearch.has_listed(
+  self,
+  before: RankedSearch<T>,
+  news: RankedExplanation<T>?,
+) -> Bool {
+  found = news else return @ranker.listed() == before.ranker.listed()
+  @ranker.listed() == before.ranker.listed() + [found.positions]
+    and not before.ranker.listed().has(found.positions)
+    and found.kind == @ranker.kind
+    and is_below(found.positions, @requirements.size)
+    and not meets(found.positions, @ranker.fixed)
+    and identical(found.members, found.positions.map(position => @requirements[position]))
+    and found.cost == price(found.positions, @ranker.costs)
+    and is_within(found.cost, @ranker.ceiling)
 }

@@ -135,7 +135,9 @@ pub fn Explorer.question(self) -> List<Size> {
     }
   }
 
-  subset_to_check(@favor, @subject(), @fixed, @size)
+  positions = subset_to_check(@favor, @subject(), @fixed, @size)
+  confirm_below(positions, @size)
+  positions
 }
 
 // The set that may be an explanation of the favored kind.

@@ -101,7 +101,7 @@ pub fn Frontier.proposal(self) -> [Size] {
 pub fn Frontier.accept(edit self) -> List<Size> {
   require @state == :proposing
   claim is_ascending(result) and have_same_members(result, (old self).proposed())
-  claim weigh(result, @weights) <= @limit
+  claim is_below(result, @weights.size) and weigh(result, @weights) <= @limit
   claim @accepted == old @accepted + [result] and not (old @accepted).has(result)
   claim @family == old @family and @work_left() < (old self).work_left()
 
@@ -142,6 +142,13 @@ pub fn Frontier.reject(edit self, take missed: List<Size>) {
 
   branch = @queue.take_first()
   if branch.lightest_open(missed, @weights) is some(element) { split(edit @queue, branch, element) }
+  prove every each in @queue.branches() { is_sound(each, @family, @weights, @limit) }
+  prove every each in @queue.branches() {
+    is_sound(each, @family + [missed], @weights, @limit)
+  } by {
+    bounds_stay_true(each, @family, missed, @weights)
+  }
+
   @family.push(missed)
   @unreviewed = @parked.size
   @state = :moving

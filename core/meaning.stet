@@ -77,7 +77,13 @@ pub proof fn opposite_kinds_meet(check: Check, kind: Kind, set: [Int], opposite:
     meets(opposite, set)
   }
 
-  kinds_are_dual(check, kind, complement(opposite, check.size), opposite)
+  // Otherwise the clash would be among what the repair leaves.
+  if not meets(opposite, set) {
+    match kind {
+      :clash => subsets_are_allowed(check, set, complement(opposite, check.size))
+      :repair => subsets_are_allowed(check, opposite, complement(set, check.size))
+    }
+  }
 }
 
 // A minimal explanation has no other of its kind inside it.

@@ -8,8 +8,7 @@ import ./sets { have_same_members, is_ascending, is_below, is_distinct, is_subse
 pub fn subset_to_check(kind: Kind, take set: List<Size>, fixed: [Size], size: Size) -> List<Size> {
   proved require is_distinct(set) and is_below(set, size)
   proved require is_distinct(fixed) and is_below(fixed, size) and not meets(set, fixed)
-  claim is_ascending(result) and is_subset(fixed, result)
-  claim result.all(position => position < size)
+  claim is_ascending(result) and is_below(result, size) and is_subset(fixed, result)
   claim every check: Check {
     if check.size == size and have_same_members(check.fixed, fixed) {
       check.allows(result) == (check.explains(kind, old set) == (kind == :repair))
@@ -41,13 +40,15 @@ pub fn subset_to_check(kind: Kind, take set: List<Size>, fixed: [Size], size: Si
     }
   }
 
-  confirm_below(positions, size)
   positions
 }
 
-// The claims show that this test never fails. It's here because `Search` is generic, so its indexes
-// can only be proved for every type of requirement by a fact that's as plain as this one.
-pub inline fn confirm_below(positions: [Size], size: Size) {
+// The claims show that this test never fails. It's here because the searches are generic, so their
+// indexes can only be proved for every type of requirement by a fact that's as plain as this one.
+pub fn confirm_below(positions: [Size], size: Size) {
+  proved require is_below(positions, size)
+  claim positions.all(position => position < size)
+
   if not positions.all(position => position < size) { never }
 }
 

@@ -163,12 +163,15 @@ pub fn Ranker.question(self) -> List<Size> {
     if @agrees_with(check) { @is_right(check.allows(result), check) }
   }
 
-  if @shrink is some(shrink) {
+  positions = if @shrink is some(shrink) {
     subset_to_check(@kind.other(), shrink.trial(), @fixed, @costs.size)
   } else {
     proof what_is_proposed(@frontier)
     subset_to_check(@kind, copy @frontier.proposal(), @fixed, @costs.size)
   }
+
+  confirm_below(positions, @costs.size)
+  positions
 }
 
 // Whether this is what the check says to the question.
@@ -243,17 +246,21 @@ pub fn Ranker.answer(edit self, is_consistent: Bool) -> List<Size>? {
 // Shrinking keeps the earliest members that it can. A new set raises the bounds most if its members
 // are heavy, and are in few of the known sets. In their own order, each new set would be much like
 // the last, and some searches would need a hundred times as many.
-fn Ranker.best_first(self, take positions: List<Size>) -> List<Size> {
+fn Ranker.best_first(self, positions: [Size]) -> List<Size> {
   proved require is_distinct(positions) and is_below(positions, @costs.size)
-  claim is_distinct(result) and have_same_members(result, old positions)
+  claim is_distinct(result) and have_same_members(result, positions)
 
   var uses = List.filled(@costs.size, 1.0)
   for set in @frontier.family {
     for position in set { uses[position] += 1.0 }
   }
 
-  positions.sort_by(position => uses[position] / F64(@frontier.weights[position]))
-  positions
+  // With `sort_by`, the proofs would have to assume that it only asks for the keys of these.
+  var scored = positions.map(at => ((uses[at] / F64(@frontier.weights[at])).sort_key(), at))
+  spec unsorted = scored
+  scored.sort()
+  proof permutation_distinct(scored, unsorted, pair => pair.1)
+  scored.map(pair => pair.1)
 }
 
 pub fn Ranker.cost_of(self, positions: [Size]) -> i128 {

@@ -45,7 +45,7 @@ fn costs_of(listed: [RankedExplanation<Int>]) -> List<Int> { listed.map(found =>
 
 fn numbers_below(size: Size) -> List<Int> { List.filled_by(size, i => i) }
 
-fn start_of(booking: Int) -> Int { 24 * (booking % 5) + 8 + 7 * booking % 11 }
+fn start_of(booking: Int) -> Int { 24 * (booking % 5) + 8 + 7 * (booking % 11) % 11 }
 
 fn is_under_way(booking: Int, hour: Int) -> Bool {
   start_of(booking) <= hour < start_of(booking) + 1 + booking % 3
@@ -88,7 +88,9 @@ fn timetable() {
   }
 }
 
-fn have_own_slots(bookings: [Int], per_slot: Int) -> Bool {
+type SlotSize = Int where it > 0
+
+fn have_own_slots(bookings: [Int], per_slot: SlotSize) -> Bool {
   Set.of(bookings.map(booking => booking / per_slot)).size == bookings.size
 }
 

@@ -1,6 +1,17 @@
-// Why parking a branch loses nothing.
+// Why learning a set spoils no bound, and why parking a branch loses nothing.
 
 part of frontier
+
+proof fn bounds_stay_true(
+  branch: Branch,
+  family: [List<Size>],
+  new: List<Size>,
+  weights: [Weight],
+) {
+  claim if branch.is_bounded(branch.bound, family, weights) {
+    branch.is_bounded(branch.bound, family + [new], weights)
+  }
+}
 
 // If a new hitting set is in a parked branch, it's still one without the needless element, and no
 // heavier. So some part of it is in a branch of the queue.

@@ -1,0 +1,204 @@
+// The same for a ranked search, with the rules about costs.
+
+part of proved
+
+pub data Request { kind: Kind, costs: List<Int>, ceiling: i128? = none }
+
+pub data Ranking {
+  sets: List<List<Size>> = [],
+  // The cost that came with each.
+  costs: List<i128> = [],
+  is_finished: Bool = false,
+  // Whether a call paused, failed or found something after one had said that it was finished.
+  has_reopened: Bool = false,
+}
+
+spec fn Request.is_valid(self, check: Check) -> Bool {
+  @costs.size == check.size
+    and (every cost in @costs { 0 <= cost <= 1_000_000_000 })
+    and (@ceiling is not some(most) or most >= 0)
+    and is_below(check.fixed, check.size)
+}
+
+spec fn Request.cost_of(self, set: [Int]) -> Int {
+  set.sum(position => @costs.get(position) else 0)
+}
+
+// Whether a set is a minimal explanation of the kind that's asked for, and is within the ceiling.
+spec fn Request.wants(self, check: Check, set: [Int]) -> Bool {
+  (if @kind == :clash { is_minimal_clash(check, set) } else { is_minimal_repair(check, set) })
+    and (@ceiling is not some(most) or @cost_of(set) <= most)
+}
+
+// Makes any calls on one ranked search, and collects what they return. The calls may stop just
+// after any explanation, so what's claimed of the end holds whenever one is shown.
+pub fn rank(check: Check, request: Request, calls: [Call]) -> Ranking {
+  require check.size <= Size.max_items()
+  claim terminates
+  claim never panics
+  claim succeeds == request.is_valid(check)
+  claim if succeeds {
+    every set in result.sets { request.wants(check, set) }
+  }
+
+  claim if succeeds { has_no_repeats(result.sets) and not result.has_reopened }
+  claim if succeeds {
+    result.costs.size == result.sets.size
+      and every at, set in result.sets { result.costs[at] == request.cost_of(set) }
+  }
+
+  // Nothing that's still unshown is cheaper than something that has been shown.
+  claim if succeeds {
+    every set: List<Size> {
+      if request.wants(check, set) and not result.sets.has(set) {
+        not result.is_finished
+          and every shown in result.sets { request.cost_of(shown) <= request.cost_of(set) }
+      }
+    }
+  }
+
+  var search = RankedSearch.new(
+    List.filled_by(check.size, position => Size(position)),
+    request.kind,
+    request.costs,
+    request.ceiling,
+    check.fixed.map(position => Int(position)),
+  )
+
+  var ranking = Ranking {}
+  for call in calls {
+    invariant search.requirements == range_list(0, check.size) and search.ranker.agrees_with(check)
+    invariant search.ranker.kind == request.kind and search.ranker.costs == request.costs
+    invariant search.ranker.ceiling == request.ceiling
+    invariant ranking.sets == search.ranker.listed() and has_no_repeats(ranking.sets)
+    invariant ranking.costs.size == ranking.sets.size
+    invariant every at, set in ranking.sets {
+      ranking.costs[at] == request.cost_of(set)
+        and (request.ceiling is not some(most) or ranking.costs[at] <= most)
+    }
+
+    invariant if ranking.is_finished { search.is_finished() }
+    invariant not ranking.has_reopened
+
+    progress = make_ranked_call(edit search, check, call) catch Unavailable(_) { :paused }
+    ranking.add(progress)
+  }
+
+  proof what_is_ranked(search.ranker, check)
+  prove every set: List<Size> {
+    if request.wants(check, set) and not ranking.sets.has(set) {
+      not ranking.is_finished
+        and every shown in ranking.sets { request.cost_of(shown) <= request.cost_of(set) }
+    }
+  } by {
+    nothing_is_skipped(search.ranker, check, set)
+  }
+
+  ranking
+}
+
+// So whichever searches they came from, every repair touches every clash.
+pub proof fn repairs_touch_clashes(check: Check, repair: [Size], clash: [Size]) {
+  require is_minimal_repair(check, repair) and is_minimal_clash(check, clash)
+  claim meets(repair, clash)
+
+  opposite_kinds_meet(check, :clash, clash, repair)
+}
+
+// Whatever has been done to a search, calling it again and again gets to the end, with no budget or
+// with any above 0.
+pub fn finish_ranked(edit search: RankedSearch<Size>, check: Check, max_steps: Size?) {
+  require max_steps != 0
+  claim terminates
+  claim search.is_finished()
+
+  loop {
+    spec left = search.ranker.work_left()
+
+    decreases (left.0, left.1, left.2, left.3)
+
+    if max_steps is some(budget) {
+      if search.next_within(budget, subset => is_allowed(check, subset)) is :finished { return }
+    } else if search.next(subset => is_allowed(check, subset)) is none {
+      return
+    }
+  }
+}
+
+// Like `count_checks`.
+pub fn count_ranked_checks(
+  edit search: RankedSearch<Size>,
+  max_steps: Size?,
+  replies: [Bool],
+) -> Tally {
+  claim terminates
+  claim result.has_call_failed == result.has_check_failed and not result.was_asked_after_failing
+  claim if max_steps is some(budget) {
+    if result.has_check_failed { result.answers < budget } else { result.answers <= budget }
+  }
+
+  claim if (old search).is_finished() { result == Tally {} }
+
+  var tally = Tally {}
+  {
+    if max_steps is some(budget) {
+      _ = search.next_within(budget, _ => tally.reply(replies))
+    } else {
+      _ = search.next(_ => tally.reply(replies))
+    }
+  } catch Unavailable(_) {
+    tally.has_call_failed = true
+  }
+
+  tally
+}
+
+// Like `mistreats_fixed`.
+pub fn ranked_mistreats_fixed(
+  edit search: RankedSearch<Size>,
+  max_steps: Size?,
+  replies: [Bool],
+) -> Bool {
+  require every position, requirement in search.requirements { requirement == position }
+  claim not result
+
+  var watch = Watch { fixed: search.ranker.fixed }
+  {
+    if max_steps is some(budget) {
+      progress = search.next_within(budget, subset => watch.reply(subset, replies))
+      if progress is :found(found) { watch.see(found.members) }
+    } else if search.next(subset => watch.reply(subset, replies)) is some(found) {
+      watch.see(found.members)
+    }
+  } catch Unavailable(_) {}
+
+  watch.has_seen_harm
+}
+
+inline fn make_ranked_call(
+  edit search: RankedSearch<Size>,
+  check: Check,
+  call: Call,
+) -> RankedProgress<Size> {
+  if call.max_steps is some(max_steps) {
+    return search.next_within(max_steps, subset => answer(check, call, subset))
+  }
+
+  if search.next(subset => answer(check, call, subset)) is some(found) {
+    :found(found)
+  } else {
+    :finished
+  }
+}
+
+fn Ranking.add(edit self, progress: RankedProgress<Size>) {
+  if @is_finished and progress is not :finished { @has_reopened = true }
+  match progress {
+    :found(found) => {
+      @sets.push(found.members)
+      @costs.push(found.cost)
+    }
+    :paused => {}
+    :finished => @is_finished = true
+  }
+}
