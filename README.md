@@ -1,5 +1,5 @@
 # conflicts
-Explains why a set of requirements can't all hold. It lists, one at a time, every minimal **clash** (a subset that can't hold together) and every minimal **repair** (a subset to drop so that the rest can).
+Explains why a set of requirements can't all hold. It lists, one at a time, every minimal **clash** (a subset that can't hold together) and every minimal **repair** (a subset to drop so that the rest can). It can also list one kind cheapest first, and keep some requirements fixed.
 
 The requirements can be of any type that can be copied, including a borrow such as a `Str`. If yours can't be copied, lend them in a `List<read T>`. You supply a check that says whether a subset of them is consistent.
 
@@ -31,14 +31,51 @@ You could drop: ham, cheese
 
 demo/main.stet is a small timetabler. Build it with `stet build demo/main.stet -o tmp/demo`, and run tmp/demo.
 
+## Cheapest first
+A ranked search lists just clashes or just repairs, cheapest first. Here the vegan has to stay, so the meal can only be mended by dropping other things.
+
+```stet
+import local/conflicts { RankedSearch }
+
+fn can_be_served(order: [Text]) -> Bool {
+  suits_a_vegan = not (order.has("vegan") and order.has("ham"))
+  suits_a_vegan and not (order.has("olives") and order.has("jam"))
+}
+
+fn main() {
+  var search = RankedSearch<Text>.new(
+    ["ham", "olives", "vegan", "jam"],
+    :repair,
+    costs: [4, 3, 1, 2],
+    fixed: [2],
+  )
+
+  while search.next(can_be_served) is some(found) {
+    Console.print("For {found.cost}, you could drop: {found.members.join(", ")}")
+  }
+}
+```
+```text
+For 6, you could drop: ham, jam
+For 7, you could drop: ham, olives
+```
+
+- **`costs`** has a whole number from 0 to 1,000,000,000 for each requirement. Without it each costs 1, so the smallest explanations come first. A member that costs 0 still has to be needed. Equal costs come in no promised order, but the same input always gives the same one.
+- **`ceiling`**, if you give one, is the most that an explanation may cost. The search lists all those within it, and finishes. So to see every clash of up to four members, ask for `:clash` with `ceiling: 4` and no costs.
+- **`fixed`** has the positions of the requirements that must stay, and works in either search. Your check always gets them, and they're never members of an explanation or part of its cost. A clash is then a minimal set that can't hold together with them. If they can't hold by themselves, there's one empty clash and no repair.
+
 ## Calls
 | Call | What it does |
 |-|-|
 | `Search.new(requirements, favor: :clash)` | Starts a search, and checks nothing yet. Pass `favor: :repair` if repairs are what you most want to see early. |
+| `Search.with_fixed(requirements, fixed, favor: :clash)` | The same, with some requirements fixed. |
+| `RankedSearch.new(requirements, kind, costs: none, ceiling: none, fixed: [])` | Starts a ranked search, and checks nothing yet. |
 | `search.next(check)` | Returns the next explanation, or none once all have been listed. |
 | `search.next_within(max_steps, check)` | Returns `:found(explanation)`, `:finished`, or `:paused` if the steps ran out. A step is one check or one move through what the search remembers. The next call carries on from there. |
 
-An explanation has a `kind`, its `members` in their original order, and their `positions` in your list. Requirements that are equal are told apart by position. If nothing clashes, there's one repair, and it's empty.
+An explanation has a `kind`, its `members` in their original order, and their `positions` in your list. Requirements that are equal are told apart by position. If nothing clashes, there's one repair, and it's empty. A ranked search gives a `RankedExplanation`, which also has its `cost`. That's an `i128`, so that any sum is exact.
+
+`Search.with_fixed` and `RankedSearch.new` fail with a `Refusal` if a fixed position has no requirement, there isn't exactly one cost for each requirement, a cost is out of range, or the ceiling is below 0.
 
 A search is an ordinary value, so you can keep it in memory for later, or copy it. It can't be saved to a file. If its requirements are borrowed, neither it nor its explanations can outlive their owner. String literals make a `Search<Str>`, unless you write `Search<Text>` as above.
 
@@ -50,33 +87,50 @@ A search is an ordinary value, so you can keep it in memory for later, or copy i
 ## What it costs
 There can be exponentially many explanations, and even the next may be slow. So stop when you have enough, and use `next_within` to stay responsive.
 
+**A `Search`**
 - Among n requirements, an explanation of the favored kind takes at most log2(n) + 2 checks for each of its members, and 4 more, with log2(n) rounded up. One of the other kind takes one check.
 - A budget limits steps, and not time. A move tries one branch of the search, which takes longer the more explanations are stored.
 - The search stores each explanation of the favored kind, and none of the other. It slows down as those pile up, so its time can grow with the square of their number, or faster. With a trivial check, listing 92,378 explanations of 18 requirements takes under a second, but if any two of 400 requirements clash, their 80,200 take about four seconds.
-- The order is depth first, and not smallest first. The favored kind tends to come early, but some of it can come after exponentially many of the other. With three bookings in each of 10 slots, the last of the 30 clashes comes after 19,683 repairs. So until a search finishes, a requirement that you haven't seen in a clash may still be in one.
+- The order is depth first, and not smallest first. The favored kind tends to come early, but some of it can come after exponentially many of the other. With three bookings in each of 10 slots, the last of the 30 clashes comes after 19,683 repairs. So until a search finishes, a requirement that you haven't seen in a clash may still be in one. To be sure of the small clashes, use a ranked search with a ceiling.
+
+**A `RankedSearch`** has to rule out everything cheaper before it shows an explanation, so even its first can take exponential time. To list everything in any order, a `Search` is much faster.
+- It has no limit on checks for each explanation. It checks each one once, and along the way it finds and stores explanations of the other kind, which it doesn't show. Each of those takes up to about log2(n) + 2 checks for each of its members.
+- A move looks at one branch of the search. It takes time in proportion to the number of requirements and the total size of what's stored.
+- It keeps the branches that it hasn't finished with, so its memory can grow with every move. A hard search grew by about 50 MB a second. Use `next_within` to put a limit on that, and a ceiling if you know one.
+- For a timetable of 100 bookings with nearly 29 billion repairs, the four cheapest take about 1,000 checks and 5 ms. Its 69 clashes of four bookings take about 8,000 checks and 0.2 s. With three bookings in each of 66 slots, all 198 clashing pairs take about 50,000 checks and 0.4 s.
+- It's slowest where the cheapest explanation is large and many others come close. With three bookings in each slot, the first repair takes 0.2 s for 15 slots and 8 s for 20, and is out of reach for 66. So is the first for some random timetables of 100 to 200 bookings, and for 150 requirements of which any two clash. It doesn't notice when groups of requirements are independent, as a timetable's days may be. If yours are, search each group by itself: the groups' cheapest repairs add up to the cheapest of all.
 
 ## What's proved
-**The answers** (proved.stet). Take any monotone check, either `favor`, and any run of `next` and `next_within` on one search. The calls may have any budgets, the check may fail on any subsets in any of them, and they may go on after the search has finished.
-- A clash can't hold, and without any one of its members it can.
+**The answers** (proved.stet). Take any monotone check, any fixed requirements, either `favor`, and any run of `next` and `next_within` on one search. The calls may have any budgets, the check may fail on any subsets in any of them, and they may go on after the search has finished.
+- A clash can't hold with the fixed requirements, and without any one of its members it can.
 - What a repair leaves can hold, and with any one dropped requirement kept it can't.
 - No explanation is listed twice, and every repair touches every clash.
 - When the search says that it has finished, it has listed every minimal clash and every minimal repair, and it says the same to every later call.
 - Every call comes to an end. If the check has stopped failing, calling `next` again and again gets to the end of the search, and so does calling `next_within` with any budget above 0.
 
-**The work** (conflicts.stet).
+**The ranked answers** (proved_ranked.stet). Take the same checks and runs of calls, with either kind, any list of costs and any ceiling or none.
+- Each explanation is a minimal one of that kind, as above, and is within the ceiling. None is listed twice, and each comes with the exact sum of its members' costs.
+- When one is shown, no cheaper one is still unshown.
+- When the search says that it has finished, it has listed every one within the ceiling, and it says the same to every later call.
+- Every call comes to an end, and calling again and again gets to the end of the search, as above.
+
+**What's refused.** A search fails to start just when a mark, a cost or the ceiling is invalid. Otherwise it uses the ones that you gave, or a cost of 1 for each if you gave none.
+
+**The work** (conflicts.stet and ranked.stet). This is for either search.
 - `next_within` makes at most `max_steps` checks and moves in all, and only pauses when it has made exactly that many. A move tries one branch at most.
 - Once the search has finished, or with a budget of 0, a call makes no check and no move, and changes nothing.
-- A call of `next` that returns an explanation has made no more checks than the limits above allow.
+- A call of a `Search`'s `next` that returns an explanation has made no more checks than the limits above allow.
 
-**The calls of your check** (proved.stet). Take a check that counts its own calls, gives any answers, monotone or not, and fails at any point.
+**The calls of your check** (proved.stet and proved_ranked.stet). Take either search, and a check that counts its own calls, gives any answers, monotone or not, and fails at any point.
 - Its first failure makes the call fail, and that call asks it nothing more. Nothing else makes a call fail.
 - `next_within` calls it at most `max_steps` times, and a search that has finished never calls it.
 - The call comes to an end.
+- Every subset that it gets has all the fixed requirements, and no explanation has any of them.
 
 **No panics.** The package says `must not panic`, which is proved for any type of requirement. Your program can say it too. A call can still run out of memory, and your check can still panic.
 
 **Where the proofs stop.**
-- Apart from panics, they're checked for the requirements and checks in this project's own code. Those about the answers use numbers, and a check that has no effect but to fail. The search itself works only on positions, whatever the type.
+- Apart from panics, they're checked for the requirements and checks in this project's own code. Those about the answers and about fixed requirements use numbers. Those about the answers also use a check that has no effect but to fail. The search itself works only on positions, whatever the type.
 - Those about the work count checks at the one function that calls yours. That your check sees the same number for each explanation is only tested.
 - They say nothing about time or memory.
 
@@ -85,6 +139,8 @@ There can be exponentially many explanations, and even the next may be slow. So 
 - That the check gets each subset in its original order, that its failure reaches you unchanged, and that the next call asks about the same subset.
 - That pausing, failing and copying change neither the order nor the subsets that are checked. So the limits on checks also hold across calls of `next_within`.
 - That the first explanation is of the favored kind, if there's any of that kind.
-- That another project which says `must not panic` can prove it. test/importer.sh tries the example above, one with a budget and a check that may fail, and one with borrowed requirements.
+- That a `Search` with nothing fixed makes the same checks, and lists in the same order, as it did before requirements could be fixed.
+- Which `Refusal` you get.
+- That another project which says `must not panic` can prove it. test/importer.sh tries the first example above, one with a budget and a check that may fail, and one with borrowed requirements. test/ranked_importer.sh tries the ranked example.
 
-The tests also compare the search with trying every subset, for every monotone check on up to five requirements and for generated ones on ten. test/large.stet runs searches of up to a million requirements, and checks how many explanations they find. It prints their times, but no test limits time or memory. tests/costs.tests limits the steps of one kind of search, over 100 bounds on a version.
+The tests also compare both searches with trying every subset, for every monotone check on up to five requirements and for generated ones on ten. test/large.stet runs searches of up to a million requirements, and checks how many explanations they find. It prints their times. tests/costs.tests limits the steps of one kind of search, over 100 bounds on a version. test/ranked.stet limits the steps of the timetables' ranked searches and some others, and gives each ten seconds. No test limits memory.

@@ -9,8 +9,10 @@ cd "$project"
 stet new . tool empty > /dev/null
 stet add "$package" local/conflicts
 
-# Prints the README's block of this language.
-readme_block() { sed -n "/^\`\`\`$1\$/,/^\`\`\`\$/p" "$package/README.md" | grep -v '^```'; }
+# Prints the README's block of this language, from above its first heading.
+readme_block() {
+  sed '/^## /q' "$package/README.md" | sed -n "/^\`\`\`$1\$/,/^\`\`\`\$/p" | grep -v '^```'
+}
 
 { printf 'must not panic\n\n'; readme_block stet; } > src/main.stet
 stet prove --thorough
