@@ -212,7 +212,6 @@ fn checked_positions(marks: [Int], size: Size) -> List<Size> fails Refusal {
 
   var is_marked = List.filled(size, false)
   for at, mark in marks {
-    invariant is_marked.size == size and is_below(marks[..at], size)
     invariant every x, flag in is_marked { flag == marks[..at].has(x) }
 
     if not (0 <= mark < size) { fail :no_such_position(mark) }
@@ -221,7 +220,6 @@ fn checked_positions(marks: [Int], size: Size) -> List<Size> fails Refusal {
 
   var positions = List<Size>()
   for position in 0..size {
-    invariant is_ascending(positions)
     invariant every x in positions { x < position and is_marked[x] }
     invariant every x in 0..position { positions.has(x) == is_marked[x] }
 

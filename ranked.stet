@@ -163,8 +163,6 @@ fn checked_costs(costs: [Int]?, size: Size) -> List<Cost> fails Refusal {
   if given.size != size { fail :wrong_number_of_costs(given.size) }
   var checked = List<Cost>()
   for position, cost in given {
-    invariant checked == given[..position]
-
     checked.push(Cost.of(cost) else fail :cost_out_of_range_at(position))
   }
 

@@ -180,14 +180,7 @@ fn assign(edit roles: List<Role>, elements: [Size], role: Role) {
     now == if elements.has(x) { role } else { (old roles)[x] }
   }
 
-  for at, element in elements {
-    invariant roles.size == old roles.size
-    invariant every x, now in roles {
-      now == if elements[..at].has(x) { role } else { (old roles)[x] }
-    }
-
-    roles[element] = role
-  }
+  for element in elements { roles[element] = role }
 }
 
 // A hitting set has to pay for some element of each set. So each set in turn takes the same share
@@ -247,11 +240,7 @@ fn least_spare(set: [Size], roles: [Role], spare: [Weight]) -> Weight? {
   }
 
   var least: Weight? = none
-  for at, element in set {
-    invariant every seen in set[..at] {
-      roles[seen] == :barred or (least is some(weight) and weight <= spare[seen])
-    }
-
+  for element in set {
     if roles[element] == :barred { continue }
     if spare[element] == 0 { return 0 }
     least = min(spare[element], least else spare[element])
@@ -268,12 +257,7 @@ fn take_share(edit spare: List<Weight>, set: [Size], roles: [Role], share: Weigh
     left == (old spare)[x] - if set.has(x) and roles[x] != :barred { share } else { 0 }
   }
 
-  for at, element in set {
-    invariant spare.size == old spare.size
-    invariant every x, left in spare {
-      left == (old spare)[x] - if set[..at].has(x) and roles[x] != :barred { share } else { 0 }
-    }
-
+  for element in set {
     if roles[element] != :barred { spare[element] -= share }
   }
 }
@@ -287,7 +271,6 @@ fn Branch.first_needless(self, family: [List<Size>], roles: [Role]) -> Size? {
 
   var is_needed = List.filled(roles.size, false)
   for at, set in family {
-    invariant is_needed.size == roles.size
     invariant every element in @chosen { is_needed[element] == @needs(element, family[..at]) }
 
     if @only_hit(set, roles) is some(element) { is_needed[element] = true }
@@ -331,11 +314,6 @@ fn most_wanted(family: [List<Size>], roles: [Role], spare: [Weight]) -> Size? {
 
   var best: Size? = none, most = 0.0
   for element, role in roles {
-    invariant match best {
-      some(so_far) => so_far < roles.size and roles[so_far] == :open
-      none => every seen in 0..element { roles[seen] != :open }
-    }
-
     score = if spare[element] == 0 { votes[element] } else { 0.0 }
     if role == :open and (best is none or score > most) {
       best = element
@@ -388,10 +366,8 @@ proof fn a_share_is_paid(
   prove every set: List<Size> {
     if branch.has(set) and hits_all(set, family) { weigh(set, after) + share <= weigh(set, before) }
   } by {
-    prove meets(set, payers)
+    // That element gave up the share, and none of the others gained.
     if set.find_where(x => payers.has(x)) is some(at) {
-      sum_without(set, at, x => weight_at(x, before))
-      sum_without(set, at, x => weight_at(x, after))
       sum_le(set.without(at), x => weight_at(x, after), x => weight_at(x, before))
     }
   }

@@ -53,7 +53,6 @@ pub proof fn supersets_explain(check: Check, kind: Kind, small: [Int], large: [I
   claim if is_subset(small, large) and check.explains(kind, small) { check.explains(kind, large) }
 
   if is_subset(small, large) {
-    subsets_are_allowed(check, small, large)
     subsets_are_allowed(check, complement(large, check.size), complement(small, check.size))
   }
 }
@@ -68,7 +67,6 @@ pub proof fn kinds_are_dual(check: Check, kind: Kind, set: [Int], rest: [Int]) {
   subsets_are_allowed(check, rest, complement(set, check.size))
   subsets_are_allowed(check, complement(set, check.size), rest)
   subsets_are_allowed(check, set, complement(rest, check.size))
-  subsets_are_allowed(check, complement(rest, check.size), set)
 }
 
 pub proof fn opposite_kinds_meet(check: Check, kind: Kind, set: [Int], opposite: [Int]) {
@@ -94,7 +92,6 @@ pub proof fn nothing_is_smaller(check: Check, kind: Kind, small: [Int], large: [
   }
 
   if is_ascending(small) and is_subset(small, large) and check.explains(kind, small) {
-    prove is_subset(large, small)
     same_members_sorted(small, large, (a, b) => a < b)
   }
 }

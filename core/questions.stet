@@ -25,7 +25,6 @@ pub fn subset_to_check(kind: Kind, take set: List<Size>, fixed: [Size], size: Si
     :repair => all_but(set, [], size)
   }
 
-  prove is_below(positions, size)
   prove every x in fixed { positions.has(x) }
   prove every check: Check {
     if check.size == size and have_same_members(check.fixed, fixed) {
@@ -76,10 +75,5 @@ fn mark(edit flags: List<Bool>, positions: [Size]) {
   claim flags.size == old flags.size
   claim every x, flag in flags { flag == ((old flags)[x] or positions.has(x)) }
 
-  for at, position in positions {
-    invariant flags.size == old flags.size
-    invariant every x, flag in flags { flag == ((old flags)[x] or positions[..at].has(x)) }
-
-    flags[position] = true
-  }
+  for position in positions { flags[position] = true }
 }

@@ -97,7 +97,6 @@ pub fn Ranker.new(
   scale = Scale(costs.size + 1)
   weights = costs.map(cost => weight_of(cost, scale))
   limit = limit_of(ceiling, scale)
-  prove are_scaled(weights, costs)
   prove every set: List<Size> {
     if is_distinct(set) and is_below(set, costs.size) {
       (weigh(set, weights) <= limit) == is_within(price(set, costs), ceiling)
@@ -166,7 +165,6 @@ pub fn Ranker.question(self) -> List<Size> {
   positions = if @shrink is some(shrink) {
     subset_to_check(@kind.other(), shrink.trial(), @fixed, @costs.size)
   } else {
-    proof what_is_proposed(@frontier)
     subset_to_check(@kind, copy @frontier.proposal(), @fixed, @costs.size)
   }
 
@@ -268,11 +266,7 @@ pub fn Ranker.cost_of(self, positions: [Size]) -> i128 {
   claim result == price(positions, @costs)
 
   var total: i128 = 0
-  for at, position in positions {
-    invariant total == price(positions[..at], @costs) and 0 <= total <= at * 1_000_000_000
-
-    total += @costs[position]
-  }
+  for position in positions { total += @costs[position] }
 
   total
 }

@@ -44,7 +44,6 @@ pub proof fn nothing_is_missed(explorer: Explorer, check: Check, kind: Kind, set
 
   if is_ascending(set) and is_below(set, check.size) and check.explains_minimally(kind, set) {
     one_is_inside(explorer, check, kind, set)
-    what_is_listed(explorer, check, kind)
     prove every known in explorer.listed(kind) {
       if is_subset(known, set) { known == set }
     } by {

@@ -32,6 +32,7 @@ proof fn no_new_set_is_lighter(frontier: Frontier, set: List<Size>, lowest: Int)
         prove not each.branch.hits_only_by(each.needless, known)
       }
 
+      // Nothing accepted is inside it either, so it's new too.
       prove is_new(smaller, frontier.family, frontier.accepted)
       no_new_set_is_lighter(frontier, smaller, lowest)
     }

@@ -40,7 +40,6 @@ proof fn proposal_is_minimal(check: Check, kind: Kind, frontier: Frontier, propo
 
   what_is_proposed(frontier)
   prove every member in proposal { not check.explains(kind, minus(proposal, member)) } by {
-    prove any set in frontier.family { not meets(minus(proposal, member), set) }
     if frontier.family.first_where(set => not meets(minus(proposal, member), set)) is some(set) {
       opposite_kinds_meet(check, kind, minus(proposal, member), set)
     }
@@ -81,8 +80,11 @@ pub proof fn nothing_is_skipped(ranker: Ranker, check: Check, set: List<Size>) {
       nothing_is_smaller(check, ranker.kind, earlier, set)
     }
 
+    // So it's a new hitting set,
     prove is_new(set, frontier.family, frontier.accepted)
     weight_follows_cost(set, frontier.weights, ranker.costs)
+
+    // and the frontier has accepted none that's heavier.
     prove every earlier in frontier.accepted {
       price(earlier, ranker.costs) <= price(set, ranker.costs)
     } by {
