@@ -179,7 +179,7 @@ pub fn count_checks(edit search: Search<Size>, max_steps: Size?, replies: [Bool]
 // fixed requirement was left out of a subset that the check got, or was put in an explanation.
 pub fn mistreats_fixed(edit search: Search<Size>, max_steps: Size?, replies: [Bool]) -> Bool {
   require every position, requirement in search.requirements { requirement == position }
-  claim not result
+  claim not result and search.explorer.fixed == old search.explorer.fixed
 
   var watch = Watch { fixed: search.explorer.fixed }
   {

@@ -160,7 +160,7 @@ pub fn ranked_mistreats_fixed(
   replies: [Bool],
 ) -> Bool {
   require every position, requirement in search.requirements { requirement == position }
-  claim not result
+  claim not result and search.ranker.fixed == old search.ranker.fixed
 
   var watch = Watch { fixed: search.ranker.fixed }
   {
