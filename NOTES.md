@@ -1,7 +1,7 @@
 # Notes
 
 ## Open questions about the spec
-None.
+- Does the cheapest repair have to come quickly for timetables that are more crowded than the ticket's? Its timetable of 100 bookings takes milliseconds, but some random ones of 100 to 200 gave no repair in the seconds that they were tried for, and nor did its 66 slots of three. Solving independent days or slots apart should mend those, at the price of a second layer of search and its proofs. Until then, a caller can run one search for each day.
 
 ## Rules that must always hold
 They hold in either search, with any costs, ceiling and fixed requirements. "Holds" means together with the fixed ones.

@@ -98,7 +98,7 @@ There can be exponentially many explanations, and even the next may be slow. So 
 - A move looks at one branch of the search. It takes time in proportion to the number of requirements and the total size of what's stored.
 - It keeps the branches that it hasn't finished with, so its memory can grow with every move. A hard search grew by about 50 MB a second. Use `next_within` to put a limit on that, and a ceiling if you know one.
 - For a timetable of 100 bookings with nearly 29 billion repairs, the four cheapest take about 1,000 checks and 5 ms. Its 69 clashes of four bookings take about 8,000 checks and 0.2 s. With three bookings in each of 66 slots, all 198 clashing pairs take about 50,000 checks and 0.4 s.
-- It's slowest where the cheapest explanation is large and many others come close. With three bookings in each slot, the first repair takes 0.2 s for 15 slots and 8 s for 20, and is out of reach for 66. So is the first for some random timetables of 100 to 200 bookings, and for 150 requirements of which any two clash. It doesn't notice when groups of requirements are independent, as a timetable's days may be. If yours are, search each group by itself: the groups' cheapest repairs add up to the cheapest of all.
+- It's slowest where the cheapest explanation is large and many others come close. With three bookings in each slot, the first repair takes 0.2 s for 15 slots and 8 s for 20, and is out of reach for 66. If any two of 150 requirements clash, it finds no repair in 20 s, and crowded timetables of 100 to 200 bookings can be too hard as well. It doesn't notice when groups of requirements are independent, as a timetable's days may be. If yours are, search each group by itself: the groups' cheapest repairs add up to the cheapest of all.
 
 ## What's proved
 **The answers** (proved.stet). Take any monotone check, any fixed requirements, either `favor`, and any run of `next` and `next_within` on one search. The calls may have any budgets, the check may fail on any subsets in any of them, and they may go on after the search has finished.
