@@ -141,6 +141,6 @@ There can be exponentially many explanations, and even the next may be slow. So 
 - That the first explanation is of the favored kind, if there's any of that kind.
 - That a `Search` with nothing fixed makes the same checks, and lists in the same order, as it did before requirements could be fixed.
 - Which `Refusal` you get.
-- That another project which says `must not panic` can prove it. test/importer.sh tries the first example above, one with a budget and a check that may fail, and one with borrowed requirements. test/ranked_importer.sh tries the ranked example.
+- That another project which says `must not panic` can prove it. slow/importer.sh, which is run by hand, tries the two examples above, one with a budget and a check that may fail, and one with borrowed requirements.
 
 The tests also compare both searches with trying every subset, for every monotone check on up to five requirements and for generated ones on ten. test/large.stet runs searches of up to a million requirements, and checks how many explanations they find. It prints their times. tests/costs.tests limits the steps of one kind of search, over 100 bounds on a version. test/ranked.stet limits the steps of the timetables' ranked searches and some others, and gives each ten seconds. No test limits memory.

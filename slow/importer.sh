@@ -1,6 +1,7 @@
 #!/bin/sh
 # Adds the package to a new project, as a user would, and builds programs there that say `must not
 # panic`. The package's own proofs can't show that this works, since they have only its own callers.
+# It takes a minute or two, so the gate doesn't run it. Run it from the package's folder.
 set -eu
 package=$PWD
 project=$(mktemp -d)
@@ -9,15 +10,19 @@ cd "$project"
 stet new . tool empty > /dev/null
 stet add "$package" local/conflicts
 
-# Prints the README's block of this language, from above its first heading.
+# Prints the README's first or second block of this language.
 readme_block() {
-  sed '/^## /q' "$package/README.md" | sed -n "/^\`\`\`$1\$/,/^\`\`\`\$/p" | grep -v '^```'
+  awk -v fence="\`\`\`$1" -v wanted="$2" '
+    /^```/ { inside = ($0 == fence && ++seen == wanted); next }
+    inside' "$package/README.md"
 }
 
-{ printf 'must not panic\n\n'; readme_block stet; } > src/main.stet
-stet prove --thorough
-stet run src/main.stet > printed.txt
-readme_block text | diff - printed.txt
+for example in 1 2; do
+  { printf 'must not panic\n\n'; readme_block stet $example; } > src/main.stet
+  stet prove --thorough
+  stet run src/main.stet > printed.txt
+  readme_block text $example | diff - printed.txt
+done
 
 # This has a type of its own, a budget, and a check that may fail and runs a search itself.
 cat > src/main.stet <<'END'
