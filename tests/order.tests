@@ -1,6 +1,6 @@
 // Callers rely on the order of a search that has nothing fixed, and on the subsets that it checks.
 // These were recorded before requirements could be fixed.
-import conflicts { Kind, Search }
+import conflicts { Kind, RankedSearch, Search }
 import ./model { mask_of, numbers_below }
 
 // Each subset that's checked and each explanation, in turn, with a bit for each member.
@@ -37,3 +37,33 @@ test "so does one with hundreds of explanations" {
   expect fingerprint(transcript(12, :clash, fits)) == 1633250852231503649
   expect fingerprint(transcript(12, :repair, fits)) == 5550417586915231015
 }
+
+// The same for a ranked search in which nothing is fixed later. These were recorded before anything
+// could be.
+fn ranked_transcript(take search: RankedSearch<Int>, is_consistent: fn([Int]) -> Bool) -> Text {
+  var events = List<Text>()
+  loop {
+    found = search.next(subset => {
+      events.push("{mask_of(subset)}")
+      is_consistent(subset)
+    }) else return events.join(" ")
+
+    events.push("{found.kind.name}={mask_of(found.positions)}")
+  }
+}
+
+test "a small ranked search asks and lists what it always has" {
+  search = RankedSearch.new(numbers_below(4), :repair, [2, 1, 5, 1])
+  expect ranked_transcript(search, suits_a_vegan) == "15 5 0 4 1 14 6 12 8 6 repair=9 11 repair=4"
+}
+
+fn ranked_fingerprint(kind: Kind, ceiling: i128? = none, fixed: [Int] = []) -> u64 {
+  costs = numbers_below(12).map(i => i % 4)
+  fingerprint(
+    ranked_transcript(RankedSearch.new(numbers_below(12), kind, costs, ceiling, fixed), fits)
+  )
+}
+
+expect ranked_fingerprint(:clash) == 1290508518485213612
+expect ranked_fingerprint(:repair) == 15333634474731876055
+expect ranked_fingerprint(:repair, ceiling: 10, fixed: [5, 2]) == 4884448760438727341
