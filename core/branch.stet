@@ -157,6 +157,11 @@ pub fn Branch.lightest_open(self, set: [Size], weights: [Weight]) -> Size? {
   set.filter(element => roles[element] == :open).min_by(element => weights[element])
 }
 
+// Whether the set with these members is one of the branch's.
+pub fn Branch.includes(self, members: Set<Size>) -> Bool {
+  @chosen.all(element => members.has(element)) and not @barred.any(element => members.has(element))
+}
+
 pub fn Branch.is_sole_hit(self, element: Size, set: [Size]) -> Bool {
   claim result == @hits_only_by(element, set)
 
