@@ -30,7 +30,7 @@ pub data Explanation<T> {
 
 pub type Progress<T> = found(Explanation<T>) | paused | finished
 
-// Why a search wasn't started.
+// Why a search wasn't started, or wouldn't fix more requirements.
 pub type Refusal =
   // This was marked as fixed, and no requirement is there.
   | no_such_position(Int)
@@ -39,6 +39,8 @@ pub type Refusal =
   // The cost at this position is below 0 or above 1,000,000,000.
   | cost_out_of_range_at(Size)
   | negative_ceiling(i128)
+  // Only a search for repairs can have more fixed once it has started.
+  | search_is_for_clashes
 
 // A search that's under way. It's an ordinary value, so you can keep it for later, or copy it.
 pub type Search<T: Copy> {

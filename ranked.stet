@@ -127,6 +127,17 @@ pub fn RankedSearch.next_within<T: Copy, E>(
   if @is_finished() { :finished } else { :paused }
 }
 
+// Fixes the requirements at these positions too, so that no later repair drops them. The search
+// then goes on, cheapest first, with the repairs that keep them and that it hasn't returned yet.
+//
+// It fails, and changes nothing, if the search is for clashes or a position has no requirement.
+pub fn RankedSearch.fix(edit self, positions: [Int]) fails Refusal {
+  if @ranker.kind == :clash { fail :search_is_for_clashes }
+  marks = @ranker.fixed.map(position => Int(position)) + positions
+  fixed = checked_positions(marks, @requirements.size)
+  if fixed != @ranker.fixed and not @is_finished() { @ranker.restart(fixed) }
+}
+
 internal fn RankedSearch.is_finished(self) -> Bool { @ranker.need() == :nothing }
 
 fn RankedSearch.step<T: Copy, E>(

@@ -166,6 +166,14 @@ pub fn Frontier.advance(edit self) {
   if @unreviewed > 0 { @review() } else { @assess_first() }
 }
 
+// The branches that are left, whether they're queued or parked.
+pub fn Frontier.into_branches(take self) -> List<Branch> {
+  var branches = @queue.into_branches()
+  for each in take @parked { branches.push(take each.branch) }
+
+  branches
+}
+
 // Puts a parked branch back in the queue if the newest set needs its needless element.
 fn Frontier.review(edit self) {
   require @unreviewed > 0

@@ -10,6 +10,7 @@ part lemmas/ranker
 import ./branch { Weight, weigh, weight_at }
 import ./explorer { Need }
 import ./frontier { Frontier, none_is_left, what_is_proposed }
+import ./history { History }
 import ./meaning {
   Check, Kind, is_within, kinds_are_dual, nothing_is_smaller, opposite_kinds_meet, price,
 }
@@ -30,6 +31,7 @@ pub type Ranker {
   pub readonly fixed: List<Size>,
   frontier: Frontier,
   shrink: Shrink?,
+  history: History,
   // Only the claims keep this.
   pub readonly ceiling: ProofOnly<i128?>,
 }
@@ -112,6 +114,7 @@ pub fn Ranker.new(
     fixed,
     frontier: Frontier.new(weights, limit),
     shrink: none,
+    history: History.new(),
     ceiling: proof_only(ceiling),
   }
 }
@@ -218,6 +221,9 @@ pub fn Ranker.answer(edit self, is_consistent: Bool) -> List<Size>? {
     }
 
     confirm_below(positions, @costs.size)
+    cost = @cost_of(positions)
+    if not @history.is_unshown(positions, cost) { return none }
+    @history.note_shown(cost)
     return positions
   } else {
     rest = @best_first(all_but(@frontier.proposal(), @fixed, @costs.size))
@@ -239,6 +245,20 @@ pub fn Ranker.answer(edit self, is_consistent: Bool) -> List<Size>? {
   }
 
   none
+}
+
+// Starts a search for repairs again with more fixed, and passes over those that it has shown.
+//
+// The known clashes would still be clashes, but some would no longer be minimal. Those weaken the
+// bounds so much that carrying on with them can take exponentially longer than this does.
+pub fn Ranker.restart(edit self, take fixed: List<Size>) {
+  proved require @kind == :repair and is_subset(@fixed, fixed)
+  proved require is_distinct(fixed) and is_below(fixed, @costs.size)
+
+  fresh = Frontier.new(@frontier.weights, @frontier.limit)
+  @history.note_restart(replace(edit @frontier, fresh).into_branches())
+  @shrink = none
+  @fixed = fixed
 }
 
 // Shrinking keeps the earliest members that it can. A new set raises the bounds most if its members
