@@ -1,0 +1,195 @@
+// Fixes requirements at every point of a search, and compares what follows with trying every subset
+// and with a search that's set up by hand.
+import conflicts { RankedSearch }
+import ./model { by_trying_every_subset, mask_of, members_of, monotone_tables, numbers_below }
+
+data Unavailable {}
+
+// A search, and what its caller knows of it. Each set has a bit for each member.
+data Run {
+  search: RankedSearch<Int>,
+  costs: List<Int>,
+  ceiling: Int?,
+  fixed: Int,
+  shown: List<Int> = [],
+  asked: List<Int> = [],
+  is_finished: Bool = false,
+}
+
+fn Run.new(take costs: List<Int>, ceiling: Int? = none, fixed: Int = 0) -> Run {
+  marks = members_of(fixed, costs.size)
+  search = RankedSearch.new(numbers_below(costs.size), :repair, costs, ceiling, marks)
+  Run { search, costs, ceiling, fixed }
+}
+
+fn Run.cost_of(self, set: Int) -> Int { members_of(set, @costs.size).sum(i => @costs[i]) }
+
+fn Run.fix(edit self, marks: Int) {
+  @search.fix(members_of(marks, @costs.size).reversed())
+  @fixed = @fixed | marks
+}
+
+// Whatever the check says, nothing fixed is left out or dropped, and nothing is shown twice.
+fn Run.step<E>(edit self, is_consistent: fn(Int) -> Bool fails E) -> Int? fails E {
+  progress = @search.next_within(1, subset => {
+    expect subset == members_of(mask_of(subset) | @fixed, @costs.size)
+    @asked.push(mask_of(subset))
+    is_consistent(mask_of(subset))
+  })
+
+  expect progress is :finished or not @is_finished
+  @is_finished = progress is :finished
+  :found(found) = progress else return none
+  set = mask_of(found.members)
+  expect set & @fixed == 0 and not @shown.has(set) and found.cost == @cost_of(set)
+  expect @ceiling is not some(most) or found.cost <= most
+  @shown.push(set)
+  set
+}
+
+// Of the repairs of the original problem, those that are still owed to the caller.
+fn Run.owed(self, repairs: [Int]) -> List<Int> {
+  repairs.filter(
+    set => set & @fixed == 0
+      and not @shown.has(set)
+      and (@ceiling is not some(most) or @cost_of(set) <= most)
+  )
+}
+
+fn Run.step_rightly(edit self, answers: [Bool], repairs: [Int]) {
+  if @step(subset => answers[subset]) is some(set) {
+    expect repairs.has(set) and @owed(repairs).all(other => @cost_of(set) <= @cost_of(other))
+  }
+
+  if @is_finished { expect @owed(repairs) == [] }
+}
+
+fn Run.finish_rightly(edit self, answers: [Bool], repairs: [Int]) {
+  while not @is_finished { @step_rightly(answers, repairs) }
+}
+
+fn repairs_of(size: Size, answers: [Bool]) -> List<Int> {
+  by_trying_every_subset(size, subset => answers[subset]).repairs
+}
+
+test "every monotone check on four, with any marks after any step, gets the right repairs" {
+  costs: List<Int> = each([1, 1, 1, 1], [0, 0, 0, 0], [2, 0, 1, 1])
+  ceiling: Int? = each(none, 2)
+  for answers in monotone_tables(4) {
+    repairs = repairs_of(4, answers)
+    var run = Run.new(costs, ceiling)
+    while not run.is_finished {
+      for marks in 1..16 {
+        var other = copy run
+        other.fix(marks)
+        other.finish_rightly(answers, repairs)
+      }
+
+      run.step_rightly(answers, repairs)
+    }
+  }
+}
+
+type Member = Int where 0 <= it < 10
+type Steps = Int where 0 <= it <= 60
+type Price = Int where 0 <= it <= 2
+type Action = steps(Steps) | next | failure | fix(Member) | fix_two(Member, Member)
+
+// So few prices make ties common, and a tie is where a repair could be repeated or lost.
+data Draw { prices: [Price; 10], ceiling: Steps?, fixed: Member?, actions: List<Action> }
+
+fn Draw.start(self) -> Run {
+  Run.new(@prices.map(price => Int(price)), @ceiling, @fixed.map(i => 1 << i) else 0)
+}
+
+fn Run.act(edit self, action: Action, answers: [Bool], repairs: [Int]) {
+  match action {
+    :steps(count) => for _ in 0..count { @step_rightly(answers, repairs) }
+    :next => {
+      count = @shown.size
+      while @shown.size == count and not @is_finished { @step_rightly(answers, repairs) }
+    }
+    :failure => _ = @search.next(_ => fail Unavailable {}) catch Unavailable(_) { none }
+    :fix(i) => @fix(1 << i)
+    :fix_two(i, j) => @fix((1 << i) | (1 << j))
+  }
+}
+
+fn avoiding(triples: [(Member, Member, Member)]) -> List<Bool> {
+  clashes = triples.map(((a, b, c)) => (1 << a) | (1 << b) | (1 << c))
+  numbers_below(1024).map(subset => not clashes.any(clash => subset & clash == clash))
+}
+
+test "so do small clashes that overlap, with marks again and again" (
+  triples: List<(Member, Member, Member)>,
+  draw: Draw,
+) {
+  answers = avoiding(triples)
+  repairs = repairs_of(10, answers)
+  var run = draw.start()
+  for action in draw.actions { run.act(action, answers, repairs) }
+
+  run.finish_rightly(answers, repairs)
+}
+
+test "so do 210 repairs that tie, with a mark after every few" (gap: Steps, first: Member) {
+  answers = numbers_below(1024).map(subset => members_of(subset, 10).size <= 6)
+  repairs = repairs_of(10, answers)
+  var run = Run.new(List.filled(10, 1))
+  for turn in 0..4 {
+    for _ in 0..gap { run.act(:next, answers, repairs) }
+
+    run.fix(1 << ((first + 3 * turn) % 10))
+  }
+
+  run.finish_rightly(answers, repairs)
+}
+
+// The subsets that a search goes on to check, and the repairs that it goes on to show.
+fn what_follows(take run: Run, answers: [Bool]) -> (List<Int>, List<Int>) {
+  shown_before = run.shown.size
+  run.asked = []
+  while not run.is_finished { _ = run.step(subset => answers[subset]) }
+
+  (run.asked, copy run.shown[shown_before..])
+}
+
+test "a new mark costs just the checks of a search by hand, and any other changes nothing" (
+  triples: List<(Member, Member, Member)>,
+  draw: Draw,
+  mark: Member,
+) {
+  answers = avoiding(triples)
+  repairs = repairs_of(10, answers)
+  var run = draw.start()
+  for action in draw.actions.first_items(5) { run.act(action, answers, repairs) }
+
+  var other = copy run
+  other.fix(0)
+  other.fix(run.fixed)
+  expect other.search.fix([mark, 10]) fails :no_such_position(10)
+  expect what_follows(other, answers) == what_follows(run, answers)
+
+  if (run.fixed >> mark) & 1 == 1 or run.search.next_within(0, _ => true) is :finished { return }
+  run.fix(1 << mark)
+  (asked, shown) = what_follows(Run.new(run.costs, run.ceiling, run.fixed), answers)
+  expect what_follows(run, answers) == (asked, shown.filter(set => not run.shown.has(set)))
+}
+
+test "a check that contradicts itself still gets no repeats, and nothing fixed or too costly" (
+  replies: [Bool; 32],
+  draw: Draw,
+  marks: [(Steps, Member); 4],
+) {
+  var run = draw.start(), asked = 0
+  for (steps, mark) in marks {
+    for _ in 0..4 * steps {
+      _ = run.step(_ => {
+        asked += 1
+        replies[asked % 32]
+      })
+    }
+
+    run.fix(1 << mark)
+  }
+}
