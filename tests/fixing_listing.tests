@@ -68,6 +68,10 @@ fn Run.finish_rightly(edit self, answers: [Bool], repairs: [Int]) {
   while not @is_finished { @step_rightly(answers, repairs) }
 }
 
+fn avoiding(clashes: [Int], size: Size) -> List<Bool> {
+  numbers_below(1 << size).map(subset => not clashes.any(clash => subset & clash == clash))
+}
+
 fn repairs_of(size: Size, answers: [Bool]) -> List<Int> {
   by_trying_every_subset(size, subset => answers[subset]).repairs
 }
@@ -87,6 +91,20 @@ test "every monotone check on four, with any marks after any step, gets the righ
 
       run.step_rightly(answers, repairs)
     }
+  }
+}
+
+// Few searches ever have a repair that ties with the latest in a parked branch. This one does.
+test "so does a mark that rules out nothing, while a tie is parked" {
+  clashes: List<List<Int>> = [[4, 7], [1, 3], [2, 3, 4], [1, 2], [0, 3, 6]]
+  answers = avoiding(clashes.map(clash => mask_of(clash)), 9)
+  repairs = repairs_of(9, answers)
+  var run = Run.new([0, 1, 0, 0, 0, 0, 1, 1, 0])
+  while not run.is_finished {
+    var other = copy run
+    other.fix(1 << 8)
+    other.finish_rightly(answers, repairs)
+    run.step_rightly(answers, repairs)
   }
 }
 
@@ -115,16 +133,15 @@ fn Run.act(edit self, action: Action, answers: [Bool], repairs: [Int]) {
   }
 }
 
-fn avoiding(triples: [(Member, Member, Member)]) -> List<Bool> {
-  clashes = triples.map(((a, b, c)) => (1 << a) | (1 << b) | (1 << c))
-  numbers_below(1024).map(subset => not clashes.any(clash => subset & clash == clash))
+fn avoiding_triples(triples: [(Member, Member, Member)]) -> List<Bool> {
+  avoiding(triples.map(((a, b, c)) => (1 << a) | (1 << b) | (1 << c)), 10)
 }
 
 test "so do small clashes that overlap, with marks again and again" (
   triples: List<(Member, Member, Member)>,
   draw: Draw,
 ) {
-  answers = avoiding(triples)
+  answers = avoiding_triples(triples)
   repairs = repairs_of(10, answers)
   var run = draw.start()
   for action in draw.actions { run.act(action, answers, repairs) }
@@ -159,7 +176,7 @@ test "a new mark costs just the checks of a search by hand, and any other change
   draw: Draw,
   mark: Member,
 ) {
-  answers = avoiding(triples)
+  answers = avoiding_triples(triples)
   repairs = repairs_of(10, answers)
   var run = draw.start()
   for action in draw.actions.first_items(5) { run.act(action, answers, repairs) }
