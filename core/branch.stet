@@ -159,7 +159,8 @@ pub fn Branch.lightest_open(self, set: [Size], weights: [Weight]) -> Size? {
 
 // Whether the set with these members is one of the branch's.
 pub fn Branch.includes(self, members: Set<Size>) -> Bool {
-  @chosen.all(element => members.has(element)) and not @barred.any(element => members.has(element))
+  // Neighboring branches have much the same chosen elements, so the barred ones settle it sooner.
+  not @barred.any(element => members.has(element)) and @chosen.all(element => members.has(element))
 }
 
 pub fn Branch.is_sole_hit(self, element: Size, set: [Size]) -> Bool {

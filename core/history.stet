@@ -9,7 +9,8 @@ import ./branch { Branch }
 pub type History {
   pub readonly has_restarted: Bool = false,
   pub readonly highest_cost: i128 = 0,
-  // The branches that were left at each restart since that cost was reached.
+  // The branches that were left at each restart since that cost was reached. The latest restart
+  // is first, since it knows of the most that have been shown.
   pub readonly leftovers: List<List<Branch>> = [],
 }
 
@@ -33,5 +34,5 @@ pub fn History.note_shown(edit self, cost: i128) {
 // Takes the branches that the search gives up as it starts again.
 pub fn History.note_restart(edit self, take branches: List<Branch>) {
   @has_restarted = true
-  @leftovers.push(branches)
+  @leftovers.insert(0, branches)
 }
