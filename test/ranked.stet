@@ -14,6 +14,17 @@ fn run(
   max_steps: Size,
   is_consistent: fn([Int]) -> Bool,
 ) -> List<RankedExplanation<Int>> {
+  carry_on(name, edit search, count, max_steps, is_consistent)
+}
+
+// The same, for a search that's used again.
+fn carry_on(
+  name: Str,
+  edit search: RankedSearch<Int>,
+  count: Size,
+  max_steps: Size,
+  is_consistent: fn([Int]) -> Bool,
+) -> List<RankedExplanation<Int>> {
   start = Clock.monotonic()
   var listed = List<RankedExplanation<Int>>(), steps = 0
   while listed.size < count {
@@ -88,6 +99,54 @@ fn timetable() {
   }
 }
 
+fn fixing_bookings() {
+  bookings = numbers_below(100)
+  var search = RankedSearch.new(bookings, :repair, bookings.map(booking => 1 + booking % 7))
+  first = carry_on("before fixing", edit search, 1, 2500, fit_three_rooms)
+  confirm("before fixing", costs_of(first) == [38])
+
+  var all_at_once = copy search
+  all_at_once.fix(first[0].positions)
+  repairs = run("fixing twenty", all_at_once, 4, 4000, fit_three_rooms)
+  confirm(
+    "fixing twenty",
+    costs_of(repairs) == [93, 94, 94, 94]
+      and repairs[0].members
+        == [1, 3, 10, 15, 16, 21, 31, 32, 34, 38, 52, 53, 61, 62, 67, 68, 73, 74, 80, 89, 95],
+  )
+
+  search.fix([28])
+  second = carry_on("fixing 28", edit search, 1, 3000, fit_three_rooms)
+  confirm("fixing 28", costs_of(second) == [42] and not second[0].members.has(28))
+  search.fix([49])
+  later = run("fixing 49", search, 4, 5000, fit_three_rooms)
+  confirm("fixing 49", costs_of(later) == [46, 47, 47, 47])
+  confirm("fixing 49", later.all(found => not found.members.any(i => i == 28 or i == 49)))
+}
+
+// The first three of each group of four clash. With the last requirement, 120, so do the first two
+// and the last two.
+fn suit_their_groups(requirements: [Int]) -> Bool {
+  var groups = List.filled(31, 0)
+  for i in requirements { groups[i / 4] += 1 << (i % 4) }
+
+  groups[..30].all(
+    kept => kept & 7 != 7 and (groups[30] == 0 or (kept & 3 != 3 and kept & 12 != 12))
+  )
+}
+
+// A search that carried on with the clashes of three would be lost among the groups.
+fn fixing_what_shrinks_the_clashes() {
+  var search = RankedSearch.new(numbers_below(121), :repair)
+  first = carry_on("30 groups", edit search, 1, 4000, suit_their_groups)
+  confirm("30 groups", costs_of(first) == [31])
+  search.fix([120])
+  confirm(
+    "30 groups",
+    costs_of(run("30 stricter groups", search, 1, 8000, suit_their_groups)) == [60],
+  )
+}
+
 type SlotSize = Int where it > 0
 
 fn have_own_slots(bookings: [Int], per_slot: SlotSize) -> Bool {
@@ -105,26 +164,52 @@ fn slots() {
   confirm("2^100 ties", costs_of(repairs) == List.filled(10, 100))
 }
 
+// Each mark keeps all the repairs that have been shown, and they tie with all that are to come.
+fn fixing_among_ties() {
+  var search = RankedSearch.new(numbers_below(200), :repair), shown = Set<List<Int>>()
+  for round in 0..5 {
+    name = "2^100 ties, with {round} fixed"
+    repairs = carry_on(name, edit search, 1000, 90_000, bookings => have_own_slots(bookings, 2))
+    confirm(name, costs_of(repairs) == List.filled(1000, 100))
+    confirm(name, repairs.all(found => shown.add(found.members)))
+    kept = numbers_below(200).filter(booking => not shown.any(repair => repair.has(booking)))
+    search.fix([kept[round]])
+  }
+}
+
+fn leaves_one_out(subset: [Int]) -> Bool {
+  not (subset.has(7) and subset.has(600_000) and subset.has(900_000))
+}
+
 fn a_million() {
   size = 1_000_000
   costs = List.filled_by(size, i => 1_000_000_000 - i)
   for kind in Kind.all {
     name = "each {kind.name} in a million"
     search = RankedSearch.new(numbers_below(size), kind, costs, fixed: numbers_below(500_000))
-    listed = run(
-      name,
-      search,
-      9,
-      150,
-      subset => not (subset.has(7) and subset.has(600_000) and subset.has(900_000)),
-    )
+    listed = run(name, search, 9, 150, leaves_one_out)
     expected: List<Int> = if kind == :clash { [1_998_500_000] } else { [999_100_000, 999_400_000] }
     confirm(name, costs_of(listed) == expected)
   }
+}
+
+fn fixing_a_million() {
+  size = 1_000_000
+  var search = RankedSearch.new(numbers_below(size), :repair)
+  first = carry_on("a million", edit search, 1, 150, leaves_one_out)
+  confirm("a million", first.size == 1)
+  spared = if first[0].members == [7] { 600_000 } else { 7 }
+  search.fix(numbers_below(size).filter(i => i != spared and not first[0].members.has(i)))
+  later = run("fixing all but two of a million", search, 9, 150, leaves_one_out)
+  confirm("fixing all but two of a million", later is [found] and found.members == [spared])
 }
 
 fn main() {
   timetable()
   slots()
   a_million()
+  fixing_bookings()
+  fixing_what_shrinks_the_clashes()
+  fixing_among_ties()
+  fixing_a_million()
 }
