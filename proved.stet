@@ -4,11 +4,13 @@
 
 part proved_ranked
 
-import ./conflicts { Kind, Progress, RankedProgress, RankedSearch, Search }
+import ./conflicts { Kind, Progress, RankedProgress, RankedSearch, Refusal, Search }
 import ./core/explorer { nothing_is_missed, what_is_listed }
-import ./core/meaning { Check, opposite_kinds_meet }
+import ./core/meaning { Check, fixing_filters_repairs, opposite_kinds_meet }
 import ./core/ranker { nothing_is_skipped, what_is_ranked }
-import ./core/sets { complement, is_ascending, is_below, is_subset, meets, minus }
+import ./core/sets {
+  complement, have_same_members, is_ascending, is_below, is_subset, meets, minus,
+}
 
 // It can't hold with what's fixed, and without any one member it can.
 spec fn is_minimal_clash(check: Check, set: [Int]) -> Bool {

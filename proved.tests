@@ -42,8 +42,31 @@ test "the watch on fixed requirements notices both kinds of harm" {
 test "the ranked calls that the proofs cover can list everything" {
   check = Check { size: 5, forbidden: [[0, 1], [1, 2, 4], [3]], fixed: [4] }
   request = Request { kind: :repair, costs: [2, 5, 1, 0, 9] }
-  troubled: List<Call> = [Call { max_steps: 1 }, Call { fails_on: [[0, 1, 2, 3, 4]] }]
+  troubled: List<RankedCall> = [
+    :next(Call { max_steps: 1 }),
+    :next(Call { fails_on: [[0, 1, 2, 3, 4]] }),
+  ]
   expect rank(check, request, troubled) == Ranking {}
-  expect rank(check, request, troubled + List.filled(3, Call {}) + troubled)
+  expect rank(check, request, troubled + List.filled(3, RankedCall.next(Call {})) + troubled)
     == Ranking { sets: [[0, 2, 3], [1, 3]], costs: [3, 5], is_finished: true }
+}
+
+test "the ranked calls that the proofs cover can fix more, and can be refused" {
+  check = Check { size: 4, forbidden: [[0, 1], [2, 3]] }
+  next = RankedCall.next(Call {})
+  calls: List<RankedCall> = [next, :fix([1, 4]), :fix([2]), next, next, next]
+  expect rank(check, Request { kind: :repair, costs: [1, 2, 1, 4] }, calls)
+    == Ranking { sets: [[0, 2], [0, 3], [1, 3]], costs: [2, 5, 6], is_finished: true, marks: [2] }
+}
+
+test "a ranking notices a repair that drops a mark" {
+  var ranking = Ranking { marks: [1] }
+  ranking.add(:found(conflicts.RankedExplanation {
+    kind: :repair,
+    members: [1],
+    positions: [1],
+    cost: 1,
+  }))
+
+  expect ranking.has_dropped_a_mark
 }

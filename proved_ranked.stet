@@ -4,6 +4,9 @@ part of proved
 
 pub data Request { kind: Kind, costs: List<Int>, ceiling: i128? = none }
 
+// A call for the next explanation, or a request to fix the requirements at some positions.
+pub type RankedCall = next(Call) | fix(List<Int>)
+
 pub data Ranking {
   sets: List<List<Size>> = [],
   // The cost that came with each.
@@ -11,6 +14,10 @@ pub data Ranking {
   is_finished: Bool = false,
   // Whether a call paused, failed or found something after one had said that it was finished.
   has_reopened: Bool = false,
+  // The positions in each request to fix more that should have been granted.
+  marks: List<Int> = [],
+  // Whether an explanation had a position that was among those marks by then.
+  has_dropped_a_mark: Bool = false,
 }
 
 spec fn Request.is_valid(self, check: Check) -> Bool {
@@ -32,7 +39,7 @@ spec fn Request.wants(self, check: Check, set: [Int]) -> Bool {
 
 // Makes any calls on one ranked search, and collects what they return. The calls may stop just
 // after any explanation, so what's claimed of the end holds whenever one is shown.
-pub fn rank(check: Check, request: Request, calls: [Call]) -> Ranking {
+pub fn rank(check: Check, request: Request, calls: [RankedCall]) -> Ranking {
   require check.size <= Size.max_items()
   claim terminates
   claim never panics
@@ -47,10 +54,13 @@ pub fn rank(check: Check, request: Request, calls: [Call]) -> Ranking {
       and every at, set in result.sets { result.costs[at] == request.cost_of(set) }
   }
 
-  // Nothing that's still unshown is cheaper than something that has been shown.
+  claim if succeeds { not result.has_dropped_a_mark }
+
+  // Nothing that's still unshown is cheaper than something that has been shown, or is missing at
+  // the end, unless it drops a requirement that was fixed along the way.
   claim if succeeds {
     every set: List<Size> {
-      if request.wants(check, set) and not result.sets.has(set) {
+      if request.wants(check, set) and not result.sets.has(set) and not meets(set, result.marks) {
         not result.is_finished
           and every shown in result.sets { request.cost_of(shown) <= request.cost_of(set) }
       }
@@ -65,36 +75,124 @@ pub fn rank(check: Check, request: Request, calls: [Call]) -> Ranking {
     check.fixed.map(position => Int(position)),
   )
 
+  // This gives the check's answers, and also says what's fixed by now.
+  var current = copy check
   var ranking = Ranking {}
   for call in calls {
-    invariant search.requirements == range_list(0, check.size) and search.ranker.agrees_with(check)
-    invariant search.ranker.kind == request.kind and search.ranker.costs == request.costs
-    invariant search.ranker.ceiling == request.ceiling
+    invariant is_searching(search, current, request)
+    invariant current.extends(check) and (request.kind == :repair or current == check)
+    invariant is_subset(current.fixed, check.fixed + ranking.marks)
+    invariant search.is_finished() or is_subset(ranking.marks, current.fixed)
     invariant ranking.sets == search.ranker.listed() and has_no_repeats(ranking.sets)
     invariant ranking.costs.size == ranking.sets.size
     invariant every at, set in ranking.sets {
-      ranking.costs[at] == request.cost_of(set)
-        and (request.ceiling is not some(most) or ranking.costs[at] <= most)
+      request.wants(check, set) and ranking.costs[at] == request.cost_of(set)
     }
 
     invariant if ranking.is_finished { search.is_finished() }
-    invariant not ranking.has_reopened
+    invariant not ranking.has_reopened and not ranking.has_dropped_a_mark
 
-    progress = make_ranked_call(edit search, check, call) catch Unavailable(_) { :paused }
-    ranking.add(progress)
+    match call {
+      :next(next) => {
+        progress = show_next(edit search, current, request, next)
+        if progress is :found(found) {
+          prove request.wants(check, found.members) by {
+            prove current.explains_minimally(request.kind, found.members)
+            fixing_filters_repairs(check, current, found.members)
+            prove check.explains_minimally(request.kind, found.members)
+          }
+        }
+
+        ranking.add(progress)
+      }
+      :fix(positions) => {
+        fix_more(edit search, edit current, request, positions)
+        if request.kind == :repair and positions.all(position => 0 <= position < check.size) {
+          ranking.marks.extend(positions)
+        }
+      }
+    }
   }
 
-  proof what_is_ranked(search.ranker, check)
   prove every set: List<Size> {
-    if request.wants(check, set) and not ranking.sets.has(set) {
+    if request.wants(check, set) and not ranking.sets.has(set) and not meets(set, ranking.marks) {
       not ranking.is_finished
         and every shown in ranking.sets { request.cost_of(shown) <= request.cost_of(set) }
     }
   } by {
-    nothing_is_skipped(search.ranker, check, set)
+    prove check.explains_minimally(request.kind, set)
+    fixing_filters_repairs(check, check, set)
+    fixing_filters_repairs(check, current, set)
+    prove current.explains_minimally(request.kind, set)
+    nothing_is_skipped(search.ranker, current, set)
   }
 
   ranking
+}
+
+// Whether a search is for this request, and all that it has concluded is true of this check.
+spec fn is_searching(search: RankedSearch<Size>, check: Check, request: Request) -> Bool {
+  search.requirements == range_list(0, check.size)
+    and search.ranker.agrees_with(check)
+    and search.ranker.kind == request.kind
+    and search.ranker.costs == request.costs
+    and search.ranker.ceiling == request.ceiling
+}
+
+// One call of `next` or `next_within`. A failure of the check counts as a pause.
+fn show_next(
+  edit search: RankedSearch<Size>,
+  check: Check,
+  request: Request,
+  call: Call,
+) -> RankedProgress<Size> {
+  proved require is_searching(search, check, request)
+  claim is_searching(search, check, request)
+  claim if (old search).is_finished() { result is :finished }
+  claim if result is :finished { search.is_finished() }
+  claim if result is :found(found) {
+    search.ranker.listed() == (old search).ranker.listed() + [found.members]
+      and not (old search).ranker.listed().has(found.members)
+      and not meets(found.members, check.fixed)
+      and request.wants(check, found.members)
+      and found.cost == request.cost_of(found.members)
+  } else {
+    search.ranker.listed() == (old search).ranker.listed()
+  }
+
+  progress = make_ranked_call(edit search, check, call) catch Unavailable(_) { :paused }
+  if progress is :found(found) {
+    proof what_is_ranked(search.ranker, check)
+    prove found.members == found.positions and search.ranker.listed().has(found.positions)
+    prove is_ascending(found.members) and check.explains_minimally(request.kind, found.members)
+    prove found.cost == request.cost_of(found.members)
+    prove request.wants(check, found.members)
+  }
+
+  progress
+}
+
+// One request to fix more, which may be refused. It keeps the check's fixed positions up to date.
+fn fix_more(
+  edit search: RankedSearch<Size>,
+  edit check: Check,
+  request: Request,
+  positions: [Int],
+) {
+  proved require is_searching(search, check, request)
+  claim is_searching(search, check, request) and check.extends(old check)
+  claim search.ranker.listed() == (old search).ranker.listed()
+  claim if request.kind == :repair
+      and is_below(positions, check.size)
+      and not (old search).is_finished() {
+    have_same_members(check.fixed, old check.fixed + positions)
+  } else {
+    check == old check and identical(search, old search)
+  }
+
+  before = copy search.ranker.fixed
+  search.fix(positions) catch Refusal(_) {}
+  if search.ranker.fixed != before { check.fixed = search.ranker.fixed }
 }
 
 // So whichever searches they came from, every repair touches every clash.
@@ -195,6 +293,7 @@ fn Ranking.add(edit self, progress: RankedProgress<Size>) {
   if @is_finished and progress is not :finished { @has_reopened = true }
   match progress {
     :found(found) => {
+      if found.members.any(member => @marks.has(member)) { @has_dropped_a_mark = true }
       @sets.push(found.members)
       @costs.push(found.cost)
     }

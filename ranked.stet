@@ -132,9 +132,30 @@ pub fn RankedSearch.next_within<T: Copy, E>(
 //
 // It fails, and changes nothing, if the search is for clashes or a position has no requirement.
 pub fn RankedSearch.fix(edit self, positions: [Int]) fails Refusal {
+  claim succeeds == (@ranker.kind == :repair and is_below(positions, @requirements.size))
+  claim @has_same_goal(old self) and @has_listed(old self, none)
+  claim if fails or is_subset(positions, old @ranker.fixed) or (old self).is_finished() {
+    identical(self, old self)
+  } else {
+    have_same_members(@ranker.fixed, old @ranker.fixed + positions)
+  }
+
+  claim every check: Check, stricter: Check {
+    if @ranker.fixed != old @ranker.fixed
+        and (old @ranker).agrees_with(check)
+        and stricter.extends(check)
+        and stricter.fixed == @ranker.fixed {
+      @ranker.agrees_with(stricter)
+    }
+  }
+
   if @ranker.kind == :clash { fail :search_is_for_clashes }
   marks = @ranker.fixed.map(position => Int(position)) + positions
   fixed = checked_positions(marks, @requirements.size)
+  prove if is_subset(positions, @ranker.fixed) { fixed == @ranker.fixed } by {
+    same_members_sorted(fixed, @ranker.fixed, (a, b) => a < b)
+  }
+
   if fixed != @ranker.fixed and not @is_finished() { @ranker.restart(fixed) }
 }
 
@@ -201,22 +222,25 @@ spec fn RankedSearch.is_further_than(self, before: RankedSearch<T>) -> Bool {
   @ranker.work_left() < before.ranker.work_left()
 }
 
+// Whether it has the same requirements, kind, costs and ceiling as before.
+spec fn RankedSearch.has_same_goal(self, before: RankedSearch<T>) -> Bool {
+  identical(@requirements, before.requirements)
+    and @ranker.kind == before.ranker.kind
+    and @ranker.costs == before.ranker.costs
+    and @ranker.ceiling == before.ranker.ceiling
+}
+
 // Whether it's looking for the same thing as before, and has concluded nothing false since.
 spec fn RankedSearch.follows<T: Copy, E>(
   self,
   before: RankedSearch<T>,
   is_consistent: fn([T]) -> Bool fails E,
 ) -> Bool {
-  identical(@requirements, before.requirements)
-    and @ranker.kind == before.ranker.kind
-    and @ranker.costs == before.ranker.costs
-    and @ranker.ceiling == before.ranker.ceiling
-    and @ranker.fixed == before.ranker.fixed
-    and every check: Check {
-      if before.ranker.agrees_with(check) and behaves_as(is_consistent, @requirements, check) {
-        @ranker.agrees_with(check)
-      }
+  @has_same_goal(before) and @ranker.fixed == before.ranker.fixed and every check: Check {
+    if before.ranker.agrees_with(check) and behaves_as(is_consistent, @requirements, check) {
+      @ranker.agrees_with(check)
     }
+  }
 }
 
 // Whether the search has listed just this since `before`, and had never listed it.

@@ -95,6 +95,10 @@ pub spec fn weigh(set: [Int], weights: [Weight]) -> Int {
 
 pub spec fn weight_at(element: Int, weights: [Weight]) -> Int { weights.get(element) else 0 }
 
+pub spec fn is_in_any(set: [Int], branches: [Branch]) -> Bool {
+  any branch in branches { branch.has(set) }
+}
+
 pub spec fn is_family(family: [List<Size>], size: Int) -> Bool {
   every set in family { is_distinct(set) and is_below(set, size) }
 }

@@ -34,6 +34,14 @@ pub spec fn Check.explains_minimally(self, kind: Kind, set: [Int]) -> Bool {
   @explains(kind, set) and every member in set { not @explains(kind, minus(set, member)) }
 }
 
+// Whether it's the other check with the same positions fixed, and perhaps more.
+pub spec fn Check.extends(self, other: Check) -> Bool {
+  @size == other.size
+    and @forbidden == other.forbidden
+    and is_subset(other.fixed, @fixed)
+    and is_below(@fixed, @size)
+}
+
 // What a set of positions costs.
 pub spec fn price(set: [Int], costs: [Int]) -> Int {
   set.sum(position => costs.get(position) else 0)
@@ -82,6 +90,48 @@ pub proof fn opposite_kinds_meet(check: Check, kind: Kind, set: [Int], opposite:
       :repair => subsets_are_allowed(check, opposite, complement(set, check.size))
     }
   }
+}
+
+// Fixing more rules out the minimal repairs that drop any of it, and makes no new ones.
+pub proof fn fixing_filters_repairs(check: Check, stricter: Check, set: [Size]) {
+  require stricter.extends(check)
+  claim stricter.explains_minimally(:repair, set)
+    == (check.explains_minimally(:repair, set) and not meets(set, stricter.fixed))
+
+  if meets(set, stricter.fixed) {
+    // A member that's fixed is needless.
+    prove every member in set {
+      if stricter.fixed.has(member) and stricter.explains(:repair, set) {
+        stricter.explains(:repair, minus(set, member))
+      }
+    } by {
+      subsets_are_allowed(
+        stricter,
+        complement(minus(set, member), check.size),
+        complement(set, check.size),
+      )
+    }
+  } else {
+    fixing_spares_repairs(check, stricter, set)
+    prove every member in set {
+      stricter.explains(:repair, minus(set, member)) == check.explains(:repair, minus(set, member))
+    } by {
+      fixing_spares_repairs(check, stricter, minus(set, member))
+    }
+  }
+}
+
+proof fn fixing_spares_repairs(check: Check, stricter: Check, set: [Int]) {
+  require stricter.extends(check) and not meets(set, stricter.fixed)
+  claim stricter.explains(:repair, set) == check.explains(:repair, set)
+
+  rest = complement(set, check.size)
+  prove is_subset(stricter.fixed, rest)
+  prove every each in check.forbidden {
+    is_subset(each, rest + stricter.fixed) == is_subset(each, rest + check.fixed)
+  }
+
+  prove stricter.allows(rest) == check.allows(rest)
 }
 
 // A minimal explanation has no other of its kind inside it.

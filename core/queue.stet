@@ -49,7 +49,11 @@ pub fn Queue.take_first(edit self) -> Branch {
   @heap.pop(comes_before) else never
 }
 
-pub fn Queue.into_branches(take self) -> List<Branch> { @heap.into_list() }
+pub fn Queue.into_branches(take self) -> List<Branch> {
+  claim result == (old self).branches()
+
+  @heap.into_list()
+}
 
 // There can be exponentially many branches with one bound, so the nearest to a proposal goes first.
 fn comes_before(a: Branch, b: Branch) -> Bool {

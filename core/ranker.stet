@@ -7,12 +7,13 @@
 
 part lemmas/ranker
 
-import ./branch { Weight, weigh, weight_at }
+import ./branch { Weight, is_in_any, weigh, weight_at }
 import ./explorer { Need }
 import ./frontier { Frontier, none_is_left, what_is_proposed }
 import ./history { History }
 import ./meaning {
-  Check, Kind, is_within, kinds_are_dual, nothing_is_smaller, opposite_kinds_meet, price,
+  Check, Kind, fixing_filters_repairs, is_within, kinds_are_dual, nothing_is_smaller,
+  opposite_kinds_meet, price,
 }
 import ./questions { all_but, confirm_below, subset_to_check }
 import ./sets { have_same_members, is_ascending, is_below, is_distinct, is_subset, meets, minus }
@@ -32,8 +33,9 @@ pub type Ranker {
   frontier: Frontier,
   shrink: Shrink?,
   history: History,
-  // Only the claims keep this.
+  // Only the claims keep these.
   pub readonly ceiling: ProofOnly<i128?>,
+  shown: ProofOnly<List<List<Size>>>,
 }
   claim are_scaled(@frontier.weights, @costs)
   claim every set: List<Size> {
@@ -41,10 +43,18 @@ pub type Ranker {
       (weigh(set, @frontier.weights) <= @frontier.limit) == is_within(price(set, @costs), @ceiling)
     }
   }
-  claim is_distinct(@fixed) and is_below(@fixed, @costs.size)
+  claim is_ascending(@fixed) and is_below(@fixed, @costs.size)
   claim every set in @frontier.family { not meets(set, @fixed) }
   claim every set in @frontier.accepted {
     is_ascending(set) and is_below(set, @costs.size) and set.size <= Size.max_items()
+  }
+  claim is_within(@history.highest_cost, @ceiling)
+  claim every set in @shown {
+    is_ascending(set) and is_below(set, @costs.size) and price(set, @costs) <= @history.highest_cost
+  }
+  // Nothing that has been shown can be shown again.
+  claim every set in @shown {
+    @frontier.accepted.has(set) or not @history.lets_through(set, price(set, @costs))
   }
   claim if @shrink is some(shrink) {
     @frontier.state == :proposing
@@ -55,7 +65,7 @@ pub type Ranker {
   }
 
 // The explanations that `answer` has returned.
-pub spec fn Ranker.listed(self) -> [List<Size>] { @frontier.accepted }
+pub spec fn Ranker.listed(self) -> [List<Size>] { @shown }
 
 // Whether all that it has concluded is true of this check.
 pub spec fn Ranker.agrees_with(self, check: Check) -> Bool {
@@ -63,7 +73,27 @@ pub spec fn Ranker.agrees_with(self, check: Check) -> Bool {
     and have_same_members(check.fixed, @fixed)
     and (every set in @frontier.family { check.explains(@kind.other(), set) })
     and (every set in @frontier.accepted { check.explains_minimally(@kind, set) })
+    and (every set in @shown { meets(set, @fixed) or check.explains_minimally(@kind, set) })
+    and (every set: List<Size> {
+      if is_owed(check, @kind, @shown, set) { is_ahead(set, @costs, @frontier.accepted, @history) }
+    })
     and if @shrink is some(shrink) { shrink.agrees_with(check, @kind.other()) } else { true }
+}
+
+// Whether a set is a minimal explanation that hasn't been shown.
+pub spec fn is_owed(check: Check, kind: Kind, shown: [List<Size>], set: List<Size>) -> Bool {
+  set.size <= Size.max_items()
+    and is_ascending(set)
+    and is_below(set, check.size)
+    and check.explains_minimally(kind, set)
+    and not shown.has(set)
+}
+
+// Whether the search has yet to come to a set, and will show it when it does.
+spec fn is_ahead(set: List<Size>, costs: [Cost], accepted: [List<Size>], history: History) -> Bool {
+  not accepted.has(set)
+    and history.highest_cost <= price(set, costs)
+    and history.lets_through(set, price(set, costs))
 }
 
 // This falls with every step, so the search can only take so many.
@@ -87,7 +117,7 @@ pub fn Ranker.new(
   ceiling: i128?,
   take fixed: List<Size>,
 ) -> Ranker {
-  proved require is_distinct(fixed) and is_below(fixed, costs.size) and is_within(0, ceiling)
+  proved require is_ascending(fixed) and is_below(fixed, costs.size) and is_within(0, ceiling)
   claim result.kind == kind and result.costs == old costs and result.ceiling == ceiling
   claim result.fixed == old fixed and result.listed().size == 0
   claim every check: Check {
@@ -116,6 +146,7 @@ pub fn Ranker.new(
     shrink: none,
     history: History.new(),
     ceiling: proof_only(ceiling),
+    shown: proof_only([]),
   }
 }
 
@@ -224,6 +255,18 @@ pub fn Ranker.answer(edit self, is_consistent: Bool) -> List<Size>? {
     cost = @cost_of(positions)
     if not @history.is_unshown(positions, cost) { return none }
     @history.note_shown(cost)
+    @shown = proof_only(@shown + [positions])
+    prove every check: Check, set: List<Size> {
+      if (old self).agrees_with(check)
+          and check.explains_minimally(@kind, positions)
+          and is_owed(check, @kind, @shown, set) {
+        is_ahead(set, @costs, @frontier.accepted, @history)
+      }
+    } by {
+      prove is_ahead(set, @costs, (old @frontier).accepted, old @history)
+      the_frontier_owes_it(@frontier, @costs, check, @kind, set)
+    }
+
     return positions
   } else {
     rest = @best_first(all_but(@frontier.proposal(), @fixed, @costs.size))
@@ -253,12 +296,41 @@ pub fn Ranker.answer(edit self, is_consistent: Bool) -> List<Size>? {
 // bounds so much that carrying on with them can take exponentially longer than this does.
 pub fn Ranker.restart(edit self, take fixed: List<Size>) {
   proved require @kind == :repair and is_subset(@fixed, fixed)
-  proved require is_distinct(fixed) and is_below(fixed, @costs.size)
+  proved require is_ascending(fixed) and is_below(fixed, @costs.size)
+  claim @fixed == old fixed and @listed() == (old self).listed()
+  claim every check: Check, stricter: Check {
+    if (old self).agrees_with(check) and stricter.extends(check) and stricter.fixed == @fixed {
+      @agrees_with(stricter)
+    }
+  }
 
   fresh = Frontier.new(@frontier.weights, @frontier.limit)
-  @history.note_restart(replace(edit @frontier, fresh).into_branches())
+  left = replace(edit @frontier, fresh).into_branches()
+  prove every check: Check, set: List<Size> {
+    if (old self).agrees_with(check) and is_owed(check, :repair, @shown, set) {
+      is_in_any(set, left) or price(set, @costs) > @history.highest_cost
+    }
+  } by {
+    the_frontier_owes_it(old @frontier, @costs, check, :repair, set)
+  }
+
+  @history.note_restart(left)
   @shrink = none
   @fixed = fixed
+
+  prove every check: Check, stricter: Check, set: List<Size> {
+    if (old self).agrees_with(check) and stricter.extends(check) and stricter.fixed == @fixed {
+      if @shown.has(set) {
+        meets(set, @fixed) or stricter.explains_minimally(:repair, set)
+      } else if is_owed(stricter, :repair, @shown, set) {
+        is_ahead(set, @costs, @frontier.accepted, @history)
+      } else {
+        true
+      }
+    }
+  } by {
+    fixing_filters_repairs(check, stricter, set)
+  }
 }
 
 // Shrinking keeps the earliest members that it can. A new set raises the bounds most if its members

@@ -127,12 +127,14 @@ fn fixing_bookings() {
 // The first three of each group of four clash. With the last requirement, 120, so do the first two
 // and the last two.
 fn suit_their_groups(requirements: [Int]) -> Bool {
-  var groups = List.filled(31, 0)
-  for i in requirements { groups[i / 4] += 1 << (i % 4) }
+  for first in 0..120 by 4 {
+    has_first_two = requirements.has(first) and requirements.has(first + 1)
+    has_last_two = requirements.has(first + 2) and requirements.has(first + 3)
+    if has_first_two and requirements.has(first + 2) { return false }
+    if requirements.has(120) and (has_first_two or has_last_two) { return false }
+  }
 
-  groups[..30].all(
-    kept => kept & 7 != 7 and (groups[30] == 0 or (kept & 3 != 3 and kept & 12 != 12))
-  )
+  true
 }
 
 // A search that carried on with the clashes of three would be lost among the groups.

@@ -46,10 +46,13 @@ proof fn proposal_is_minimal(check: Check, kind: Kind, frontier: Frontier, propo
   }
 }
 
+// Each listed explanation is a minimal one, unless it has a position that has been fixed since.
 pub proof fn what_is_ranked(ranker: Ranker, check: Check) {
   require ranker.agrees_with(check)
   claim every set in ranker.listed() {
-    is_ascending(set) and is_below(set, check.size) and check.explains_minimally(ranker.kind, set)
+    is_ascending(set)
+      and is_below(set, check.size)
+      and (meets(set, ranker.fixed) or check.explains_minimally(ranker.kind, set))
   }
 }
 
@@ -72,26 +75,44 @@ pub proof fn nothing_is_skipped(ranker: Ranker, check: Check, set: List<Size>) {
 
   if is_missing {
     frontier = ranker.frontier
-    prove every known in frontier.family { meets(set, known) } by {
-      opposite_kinds_meet(check, ranker.kind, set, known)
-    }
-
-    prove every earlier in frontier.accepted { not is_subset(earlier, set) } by {
-      nothing_is_smaller(check, ranker.kind, earlier, set)
-    }
-
-    // So it's a new hitting set,
-    prove is_new(set, frontier.family, frontier.accepted)
-    weight_follows_cost(set, frontier.weights, ranker.costs)
-
-    // and the frontier has accepted none that's heavier.
-    prove every earlier in frontier.accepted {
-      price(earlier, ranker.costs) <= price(set, ranker.costs)
-    } by {
-      weight_follows_cost(earlier, frontier.weights, ranker.costs)
-      prove weigh(earlier, frontier.weights) <= weigh(set, frontier.weights)
-    }
-
+    prove is_owed(check, ranker.kind, ranker.shown, set)
+    the_frontier_owes_it(frontier, ranker.costs, check, ranker.kind, set)
     if frontier.state == :finished { none_is_left(frontier, set) }
+  }
+}
+
+// A minimal explanation that the frontier hasn't accepted is a new hitting set, so the frontier has
+// accepted none that costs more.
+proof fn the_frontier_owes_it(
+  frontier: Frontier,
+  costs: [Cost],
+  check: Check,
+  kind: Kind,
+  set: List<Size>,
+) {
+  require are_scaled(frontier.weights, costs) and check.size == costs.size
+  require every known in frontier.family { check.explains(kind.other(), known) }
+  require every earlier in frontier.accepted {
+    is_ascending(earlier) and is_below(earlier, costs.size) and check.explains(kind, earlier)
+  }
+
+  require is_owed(check, kind, frontier.accepted, set)
+  claim is_new(set, frontier.family, frontier.accepted)
+  claim every earlier in frontier.accepted { price(earlier, costs) <= price(set, costs) }
+
+  prove every known in frontier.family { meets(set, known) } by {
+    opposite_kinds_meet(check, kind, set, known)
+  }
+
+  prove every earlier in frontier.accepted { not is_subset(earlier, set) } by {
+    nothing_is_smaller(check, kind, earlier, set)
+  }
+
+  prove is_new(set, frontier.family, frontier.accepted)
+
+  weight_follows_cost(set, frontier.weights, costs)
+  prove every earlier in frontier.accepted { price(earlier, costs) <= price(set, costs) } by {
+    weight_follows_cost(earlier, frontier.weights, costs)
+    prove weigh(earlier, frontier.weights) <= weigh(set, frontier.weights)
   }
 }
