@@ -1,5 +1,5 @@
 # conflicts
-Explains why a set of requirements can't all hold. It lists, one at a time, every minimal **clash** (a subset that can't hold together) and every minimal **repair** (a subset to drop so that the rest can). It can also list one kind cheapest first, and keep some requirements fixed.
+Explains why a set of requirements can't all hold. It lists, one at a time, every minimal **clash** (a subset that can't hold together) and every minimal **repair** (a subset to drop so that the rest can). It can also list one kind cheapest first, and keep some requirements fixed, even ones that you choose partway through a search for repairs.
 
 The requirements can be of any type that can be copied, including a borrow such as a `Str`. If yours can't be copied, lend them in a `List<read T>`. You supply a check that says whether a subset of them is consistent.
 
@@ -64,6 +64,37 @@ For 7, you could drop: ham, olives
 - **`ceiling`**, if you give one, is the most that an explanation may cost. The search lists all those within it, and finishes. So to see every clash of up to four members, ask for `:clash` with `ceiling: 4` and no costs.
 - **`fixed`** has the positions of the requirements that must stay, and works in either search. Your check always gets them, and they're never members of an explanation or part of its cost. A clash is then a minimal set that can't hold together with them. If they can't hold by themselves, there's one empty clash and no repair.
 
+## Fixing more as you go
+A timetabler sees the cheapest repair and says, "No, that exam has to stay. What's next?" Tell the search that you already have.
+
+```stet
+import local/conflicts { RankedSearch }
+
+// They're all at the same hour, and there are two rooms.
+fn fit_the_rooms(bookings: [Text]) -> Bool { bookings.size <= 2 }
+
+fn main() {
+  bookings: List<Text> = ["exam", "lecture", "choir", "seminar"]
+  var search = RankedSearch.new(bookings, :repair, costs: [1, 5, 2, 4])
+  while search.next(fit_the_rooms) is some(found) {
+    Console.print("For {found.cost}, you could move: {found.members.join(", ")}")
+    if found.members.has("exam") {
+      Console.print("No, the exam has to stay.")
+      search.fix([0])
+    }
+  }
+}
+```
+```text
+For 3, you could move: exam, choir
+No, the exam has to stay.
+For 6, you could move: choir, seminar
+For 7, you could move: lecture, choir
+For 9, you could move: lecture, seminar
+```
+
+You can call `fix` on a ranked search for repairs at any time between calls, even after a pause or a failure. Its positions add to those already fixed. The search goes on with the repairs that keep them all and that you haven't seen, with the same costs and ceiling. If none is left, it finishes.
+
 ## Calls
 | Call | What it does |
 |-|-|
@@ -72,17 +103,18 @@ For 7, you could drop: ham, olives
 | `RankedSearch.new(requirements, kind, costs: none, ceiling: none, fixed: [])` | Starts a ranked search, and checks nothing yet. |
 | `search.next(check)` | Returns the next explanation, or none once all have been listed. |
 | `search.next_within(max_steps, check)` | Returns `:found(explanation)`, `:finished`, or `:paused` if the steps ran out. A step is one check or one move through what the search remembers. The next call carries on from there. |
+| `search.fix(positions)` | Fixes more requirements in a ranked search for repairs, and checks nothing. Giving none, or only ones that are already fixed, changes nothing. |
 
 An explanation has a `kind`, its `members` in their original order, and their `positions` in your list. Requirements that are equal are told apart by position. If nothing clashes, there's one repair, and it's empty. A ranked search gives a `RankedExplanation`, which also has its `cost`. That's an `i128`, so that any sum is exact.
 
-`Search.with_fixed` and `RankedSearch.new` fail with a `Refusal` if a fixed position has no requirement, there isn't exactly one cost for each requirement, a cost is out of range, or the ceiling is below 0.
+`Search.with_fixed` and `RankedSearch.new` fail with a `Refusal` if a fixed position has no requirement, there isn't exactly one cost for each requirement, a cost is out of range, or the ceiling is below 0. `fix` fails with one if a position has no requirement or the search is for clashes, and then the search is as it was.
 
 A search is an ordinary value, so you can keep it in memory for later, or copy it. It can't be saved to a file. If its requirements are borrowed, neither it nor its explanations can outlive their owner. String literals make a `Search<Str>`, unless you write `Search<Text>` as above.
 
 ## Your check
 - It has to be **monotone**: removing a requirement never spoils a consistent subset. It also has to give the same answers throughout one search. The search doesn't detect a check that breaks these rules, and its explanations may then be wrong.
 - It gets a copy of each subset, in the original order. If your requirements are large, lend them, or search over their ids.
-- It may wait, use ports or fail. A failure passes through to you and loses no work, and the next call asks about the same subset. So if your solver times out, fail, and don't guess.
+- It may wait, use ports or fail. A failure passes through to you and loses no work, and the next call asks about the same subset, unless you fix more first. So if your solver times out, fail, and don't guess.
 
 ## What it costs
 There can be exponentially many explanations, and even the next may be slow. So stop when you have enough, and use `next_within` to stay responsive.
@@ -98,6 +130,7 @@ There can be exponentially many explanations, and even the next may be slow. So 
 - A move looks at one branch of the search. It takes time in proportion to the number of requirements and the total size of what's stored.
 - It keeps the branches that it hasn't finished with, so its memory can grow with every move. A hard search grew by about 50 MB a second. Use `next_within` to put a limit on that, and a ceiling if you know one.
 - For a timetable of 100 bookings with nearly 29 billion repairs, the four cheapest take about 1,000 checks and 5 ms. Its 69 clashes of four bookings take about 8,000 checks and 0.2 s. With three bookings in each of 66 slots, all 198 clashing pairs take about 50,000 checks and 0.4 s.
+- A `fix` that adds a requirement starts the work again, so it then makes just the checks that a new search with the same marks would. It never goes through the repairs that are ruled out. It does find and check again those that you've seen and that still stand, and passes over them. To know which those are, it keeps its old branches until it shows a dearer repair. In the timetable above, fixing all twenty bookings of the cheapest repair rules out over 13 billion, and the next four take about 3 ms. `fix` itself takes time in proportion to the number of requirements and what's stored, so give it many positions at once if you can.
 - It's slowest where the cheapest explanation is large and many others come close. With three bookings in each slot, the first repair takes 0.2 s for 15 slots and 8 s for 20, and is out of reach for 66. If any two of 150 requirements clash, it finds no repair in 20 s, and crowded timetables of 100 to 200 bookings can be too hard as well. It doesn't notice when groups of requirements are independent, as a timetable's days may be. If yours are, search each group by itself: the groups' cheapest repairs add up to the cheapest of all.
 
 ## What's proved
@@ -114,7 +147,11 @@ There can be exponentially many explanations, and even the next may be slow. So 
 - When the search says that it has finished, it has listed every one within the ceiling, and it says the same to every later call.
 - Every call comes to an end, and calling again and again gets to the end of the search, as above.
 
-**What's refused.** A search fails to start just when a mark, a cost or the ceiling is invalid. Otherwise it uses the ones that you gave, or a cost of 1 for each if you gave none.
+**Fixing more** (proved_ranked.stet). Those runs of calls may also have any calls of `fix`, whether they're granted or refused.
+- Once you've fixed a requirement, no later repair drops it.
+- All of the above still holds, except that a repair which drops something you've fixed is no longer owed. So none is shown twice, and none that keeps all the fixed ones and is within the ceiling is skipped or missed.
+
+**What's refused.** A search fails to start just when a mark, a cost or the ceiling is invalid. Otherwise it uses the ones that you gave, or a cost of 1 for each if you gave none. `fix` fails just when a position has no requirement or the search is for clashes. It changes nothing if it fails, if it adds no requirement, or if the search has finished.
 
 **The work** (conflicts.stet and ranked.stet). This is for either search.
 - `next_within` makes at most `max_steps` checks and moves in all, and only pauses when it has made exactly that many. A move tries one branch at most.
@@ -125,7 +162,7 @@ There can be exponentially many explanations, and even the next may be slow. So 
 - Its first failure makes the call fail, and that call asks it nothing more. Nothing else makes a call fail.
 - `next_within` calls it at most `max_steps` times, and a search that has finished never calls it.
 - The call comes to an end.
-- Every subset that it gets has all the fixed requirements, and no explanation has any of them.
+- Every subset that it gets has all the requirements that are fixed by then, and no explanation has any of them.
 
 **No panics.** The package says `must not panic`, which is proved for any type of requirement. Your program can say it too. A call can still run out of memory, and your check can still panic.
 
@@ -139,8 +176,9 @@ There can be exponentially many explanations, and even the next may be slow. So 
 - That the check gets each subset in its original order, that its failure reaches you unchanged, and that the next call asks about the same subset.
 - That pausing, failing and copying change neither the order nor the subsets that are checked. So the limits on checks also hold across calls of `next_within`.
 - That the first explanation is of the favored kind, if there's any of that kind.
-- That a `Search` with nothing fixed makes the same checks, and lists in the same order, as it did before requirements could be fixed.
+- That a `Search` with nothing fixed makes the same checks, and lists in the same order, as it did before requirements could be fixed. The same goes for a `RankedSearch` on which you never call `fix`.
+- That after a `fix`, a search makes the checks that a new one would, and that a copy isn't affected.
 - Which `Refusal` you get.
-- That another project which says `must not panic` can prove it. slow/importer.sh, which is run by hand, tries the two examples above, one with a budget and a check that may fail, and one with borrowed requirements.
+- That another project which says `must not panic` can prove it. slow/importer.sh, which is run by hand, tries the three examples above, one with a budget and a check that may fail, and one with borrowed requirements.
 
-The tests also compare both searches with trying every subset, for every monotone check on up to five requirements and for generated ones on ten. test/large.stet runs searches of up to a million requirements, and checks how many explanations they find. It prints their times. tests/costs.tests limits the steps of one kind of search, over 100 bounds on a version. test/ranked.stet limits the steps of the timetables' ranked searches and some others, and gives each ten seconds. No test limits memory.
+The tests also compare both searches with trying every subset, for every monotone check on up to five requirements and for generated ones on ten. They do the same with more fixed after any step, on four requirements and on ten. test/large.stet runs searches of up to a million requirements, and checks how many explanations they find. It prints their times. tests/costs.tests limits the steps of one kind of search, over 100 bounds on a version. test/ranked.stet limits the steps of the timetables' ranked searches and some others, with and without `fix`, and gives each ten seconds. No test limits memory.
