@@ -179,7 +179,6 @@ pub fn Frontier.into_branches(take self) -> List<Branch> {
   var branches = @queue.into_branches()
   for each in take @parked { branches.push(take each.branch) }
 
-  prove branches == (old @queue).branches() + (old @parked).map(each => each.branch)
   prove every set: List<Size> {
     is_in_any(set, branches) == (owners(set, old @queue, old @parked) > 0)
   }

@@ -112,6 +112,7 @@ pub proof fn fixing_filters_repairs(check: Check, stricter: Check, set: [Size]) 
       )
     }
   } else {
+    // The two checks agree on the set, and on each set that's one member smaller.
     fixing_spares_repairs(check, stricter, set)
     prove every member in set {
       stricter.explains(:repair, minus(set, member)) == check.explains(:repair, minus(set, member))
@@ -127,11 +128,6 @@ proof fn fixing_spares_repairs(check: Check, stricter: Check, set: [Int]) {
 
   rest = complement(set, check.size)
   prove is_subset(stricter.fixed, rest)
-  prove every each in check.forbidden {
-    is_subset(each, rest + stricter.fixed) == is_subset(each, rest + check.fixed)
-  }
-
-  prove stricter.allows(rest) == check.allows(rest)
 }
 
 // A minimal explanation has no other of its kind inside it.

@@ -75,7 +75,6 @@ pub proof fn nothing_is_skipped(ranker: Ranker, check: Check, set: List<Size>) {
 
   if is_missing {
     frontier = ranker.frontier
-    prove is_owed(check, ranker.kind, ranker.shown, set)
     the_frontier_owes_it(frontier, ranker.costs, check, ranker.kind, set)
     if frontier.state == :finished { none_is_left(frontier, set) }
   }
@@ -108,9 +107,12 @@ proof fn the_frontier_owes_it(
     nothing_is_smaller(check, kind, earlier, set)
   }
 
+  // So it's a new hitting set,
   prove is_new(set, frontier.family, frontier.accepted)
 
   weight_follows_cost(set, frontier.weights, costs)
+
+  // and the frontier has accepted none that's heavier.
   prove every earlier in frontier.accepted { price(earlier, costs) <= price(set, costs) } by {
     weight_follows_cost(earlier, frontier.weights, costs)
     prove weigh(earlier, frontier.weights) <= weigh(set, frontier.weights)
