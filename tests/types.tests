@@ -79,3 +79,18 @@ test "borrowed requirements can be fixed and ranked" {
   for ticket in tickets { lent.push(ticket) }
   expect cheapest_repair(lent, subset => subset.sum(ticket => ticket.cost) <= 300)?.positions == [2]
 }
+
+// This too only compiles while nothing asks more of T than Copy.
+fn repair_after_a_veto<T: Copy>(
+  take requirements: List<T>,
+  is_consistent: fn([T]) -> Bool,
+) -> RankedExplanation<T>? {
+  var search = RankedSearch.new(requirements, :repair, [1, 2])
+  search.fix((try search.next(is_consistent)).positions)
+  search.next(is_consistent)
+}
+
+test "borrowed requirements can be fixed partway through" {
+  order: Text = "ham\nvegan"
+  expect repair_after_a_veto(order.lines(), lines => lines.size < 2)?.members == ["vegan"]
+}
