@@ -134,42 +134,42 @@ There can be exponentially many explanations, and even the next may be slow. So 
 - It's slowest where the cheapest explanation is large and many others come close. With three bookings in each slot, the first repair takes 0.2 s for 15 slots and 8 s for 20, and is out of reach for 66. If any two of 150 requirements clash, it finds no repair in 20 s, and crowded timetables of 100 to 200 bookings can be too hard as well. It doesn't notice when groups of requirements are independent, as a timetable's days may be. If yours are, search each group by itself: the groups' cheapest repairs add up to the cheapest of all.
 
 ## What's proved
-**The answers** (proved.stet). Take any monotone check, any fixed requirements, either `favor`, and any run of `next` and `next_within` on one search. The calls may have any budgets, the check may fail on any subsets in any of them, and they may go on after the search has finished.
+**The answers** (proved.stet). These hold for any monotone check, any fixed requirements and either `favor`. You may mix `next` and `next_within` with any budgets, and your check may fail in any call.
 - A clash can't hold with the fixed requirements, and without any one of its members it can.
-- What a repair leaves can hold, and with any one dropped requirement kept it can't.
+- If you drop a repair's members, the rest can hold. If you keep any one of them, they can't.
 - No explanation is listed twice, and every repair touches every clash.
 - When the search says that it has finished, it has listed every minimal clash and every minimal repair, and it says the same to every later call.
 - Every call comes to an end. If the check has stopped failing, calling `next` again and again gets to the end of the search, and so does calling `next_within` with any budget above 0.
 
-**The ranked answers** (proved_ranked.stet). Take the same checks and runs of calls, with either kind, any list of costs and any ceiling or none.
+**The ranked answers** (proved_ranked.stet). These hold for the same checks and calls, with either kind, any costs and any ceiling or none.
 - Each explanation is a minimal one of that kind, as above, and is within the ceiling. None is listed twice, and each comes with the exact sum of its members' costs.
-- When one is shown, no cheaper one is still unshown.
+- When one is shown, no cheaper one of that kind is still unshown.
 - When the search says that it has finished, it has listed every one within the ceiling, and it says the same to every later call.
 - Every call comes to an end, and calling again and again gets to the end of the search, as above.
 
-**Fixing more** (proved_ranked.stet). Those runs of calls may also have any calls of `fix`, whether they're granted or refused.
+**Fixing more** (proved_ranked.stet). You may also call `fix` between any two of those calls.
 - Once you've fixed a requirement, no later repair drops it.
-- All of the above still holds, except that a repair which drops something you've fixed is no longer owed. So none is shown twice, and none that keeps all the fixed ones and is within the ceiling is skipped or missed.
+- The repairs that keep all the fixed ones still come cheapest first. None is shown twice, and none within the ceiling is missed.
 
 **What's refused.** A search fails to start just when a mark, a cost or the ceiling is invalid. Otherwise it uses the ones that you gave, or a cost of 1 for each if you gave none. `fix` fails just when a position has no requirement or the search is for clashes. It changes nothing if it fails, if it adds no requirement, or if the search has finished.
 
-**The work** (conflicts.stet and ranked.stet). This is for either search.
+**The work** (conflicts.stet and ranked.stet). The first two hold for either search.
 - `next_within` makes at most `max_steps` checks and moves in all, and only pauses when it has made exactly that many. A move tries one branch at most.
 - Once the search has finished, or with a budget of 0, a call makes no check and no move, and changes nothing.
-- A call of a `Search`'s `next` that returns an explanation has made no more checks than the limits above allow.
+- When a `Search`'s `next` returns an explanation, that call has kept to the limit on checks under "What it costs". This is proved of the search's own count. That your check sees the same number is only tested.
 
-**The calls of your check** (proved.stet and proved_ranked.stet). Take either search, and a check that counts its own calls, gives any answers, monotone or not, and fails at any point.
+**The calls of your check** (proved.stet and proved_ranked.stet). These hold for either search, whatever your check answers, monotone or not, and whenever it fails.
 - Its first failure makes the call fail, and that call asks it nothing more. Nothing else makes a call fail.
 - `next_within` calls it at most `max_steps` times, and a search that has finished never calls it.
 - The call comes to an end.
 - Every subset that it gets has all the requirements that are fixed by then, and no explanation has any of them.
 
-**No panics.** The package says `must not panic`, which is proved for any type of requirement. Your program can say it too. A call can still run out of memory, and your check can still panic.
+**No panics.** The package says `must not panic`, which is proved for any type of requirement. A call can still run out of memory, and your check can still panic.
 
 **Where the proofs stop.**
-- Apart from panics, they're checked for the requirements and checks in this project's own code. Those about the answers and about fixed requirements use numbers. Those about the answers also use a check that has no effect but to fail. The search itself works only on positions, whatever the type.
-- Those about the work count checks at the one function that calls yours. That your check sees the same number for each explanation is only tested.
-- They say nothing about time or memory.
+- Apart from "No panics", the proofs cover just the types and checks in this project's own code, and not yours. The rules about answers and fixed requirements are proved with numbers as the requirements. The search itself works only on positions, whatever the type.
+- The rules about answers are proved for a check that only answers or fails, and has no other effect.
+- Nothing is proved about time or memory. A call that's proved to end may still take longer than you can wait, even if all that's left is to say that the search has finished.
 
 ## What's only tested
 - The answers for other types of requirement, and for checks that wait, use ports or keep state.
@@ -179,6 +179,6 @@ There can be exponentially many explanations, and even the next may be slow. So 
 - That a `Search` with nothing fixed makes the same checks, and lists in the same order, as it did before requirements could be fixed. The same goes for a `RankedSearch` on which you never call `fix`.
 - That after a `fix`, a search makes the checks that a new one would, and that a copy isn't affected.
 - Which `Refusal` you get.
-- That another project which says `must not panic` can prove it. slow/importer.sh, which is run by hand, tries the three examples above, one with a budget and a check that may fail, and one with borrowed requirements.
+- That your own program can say `must not panic` too, and prove it. slow/importer.sh, which is run by hand, tries the three examples above, one with a budget and a check that may fail, and one with borrowed requirements.
 
 The tests also compare both searches with trying every subset, for every monotone check on up to five requirements and for generated ones on ten. They do the same with more fixed after any step, on four requirements and on ten. test/large.stet runs searches of up to a million requirements, and checks how many explanations they find. It prints their times. tests/costs.tests limits the steps of one kind of search, over 100 bounds on a version. test/ranked.stet limits the steps of the timetables' ranked searches and some others, with and without `fix`, and gives each ten seconds. No test limits memory.
