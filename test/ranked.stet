@@ -1,7 +1,7 @@
 // Runs large ranked searches, and compares what they list with the known answers. Each is limited
 // to about three times the steps that it needs, so a search that loses its way fails on any
 // machine.
-import conflicts { Kind, RankedExplanation, RankedSearch }
+import conflicts { Kind, RankedExplanation, RankedSearch, Search }
 
 data WrongAnswer { search: Text }
 data TooSlow { search: Text }
@@ -206,6 +206,32 @@ fn fixing_a_million() {
   confirm("fixing all but two of a million", later is [found] and found.members == [spared])
 }
 
+fn has_no_bad_row(rows: [Int]) -> Bool { rows.all(row => row % 100 != 0) }
+
+fn a_long_list() {
+  rows = numbers_below(50_000)
+  var ranked = RankedSearch.new(rows, :repair, rows.map(row => 1 + row % 7))
+  var unranked = Search.new(rows), ranked_time = 0s, unranked_time = 0s
+  var repairs = List<RankedExplanation<Int>>()
+
+  // They take turns, so that a busy machine slows both alike.
+  loop {
+    start = Clock.monotonic()
+    progress = ranked.next_within(1, has_no_bad_row)
+    middle = Clock.monotonic()
+    other = unranked.next_within(1, has_no_bad_row)
+    ranked_time += middle - start
+    unranked_time += Clock.monotonic() - middle
+    if progress is :found(found) { repairs.push(found) }
+    if progress is :finished and other is :finished { break }
+  }
+
+  Console.print("a long list: {ranked_time} ranked, {unranked_time} unranked")
+  confirm("a long list", costs_of(repairs) == [1997])
+  confirm("a long list", repairs[0].members == rows.filter(row => row % 100 == 0))
+  if ranked_time > min(unranked_time * 3, 10s) { fail TooSlow { search: "a long list" } }
+}
+
 fn main() {
   timetable()
   slots()
@@ -214,4 +240,5 @@ fn main() {
   fixing_what_shrinks_the_clashes()
   fixing_among_ties()
   fixing_a_million()
+  a_long_list()
 }
