@@ -19,8 +19,7 @@ pub fn subset_to_check(kind: Kind, take set: List<Size>, fixed: [Size], size: Si
     :clash => {
       set.extend(fixed)
       prove is_distinct(set)
-      if not set.is_sorted() { set.sort() }
-      set
+      in_order(set, size)
     }
     :repair => all_but(set, [], size)
   }
@@ -39,6 +38,33 @@ pub fn subset_to_check(kind: Kind, take set: List<Size>, fixed: [Size], size: Si
     }
   }
 
+  positions
+}
+
+// Puts positions in ascending order. If there are many, this is much faster than sorting them.
+fn in_order(take positions: List<Size>, size: Size) -> List<Size> {
+  proved require is_distinct(positions) and is_below(positions, size)
+  claim is_ascending(result) and have_same_members(result, old positions)
+
+  if positions.is_sorted() { return positions }
+  if positions.size < size / 32 { return positions.sorted() }
+  var is_member = List.filled(size, false)
+  mark(edit is_member, positions)
+  positions.grow_to(size, 0)
+
+  // Each position is written, and then kept or not, since an `if` here is hard to predict.
+  var count: Size = 0
+  for position, is_kept in is_member {
+    invariant positions.size >= size and count <= position
+    invariant is_ascending(positions[..count])
+    invariant every x in positions[..count] { x < position and is_member[x] }
+    invariant every x in 0..position { not is_member[x] or positions[..count].has(x) }
+
+    positions[count] = position
+    count += Int(is_kept)
+  }
+
+  positions.truncate(count)
   positions
 }
 

@@ -340,15 +340,19 @@ fn Ranker.best_first(self, positions: [Size]) -> List<Size> {
   proved require is_distinct(positions) and is_below(positions, @costs.size)
   claim is_distinct(result) and have_same_members(result, positions)
 
+  // Sets of one tend to come in numbers, and all of them have to be learned, in whatever order.
+  if @frontier.family.last() is some(latest) and latest.size == 1 { return copy positions }
+
   var uses = List.filled(@costs.size, 1.0)
   for set in @frontier.family {
     for position in set { uses[position] += 1.0 }
   }
 
-  // With `sort_by`, the proofs would have to assume that it only asks for the keys of these.
-  var scored = positions.map(at => ((uses[at] / F64(@frontier.weights[at])).sort_key(), at))
+  // The bits of positive floats are in the same order as their values. If the sort worked out the
+  // keys, the proofs would have to assume that it only asks for those of these positions.
+  var scored = positions.map(at => ((uses[at] / F64(@frontier.weights[at])).bits(), at))
   spec unsorted = scored
-  scored.sort()
+  scored.sort_by(pair => pair.0)
   proof permutation_distinct(scored, unsorted, pair => pair.1)
   scored.map(pair => pair.1)
 }
