@@ -24,6 +24,7 @@ fn carry_on(
   count: Size,
   max_steps: Size,
   is_consistent: fn([Int]) -> Bool,
+  max_time: Duration = 10s,
 ) -> List<RankedExplanation<Int>> {
   start = Clock.monotonic()
   var listed = List<RankedExplanation<Int>>(), steps = 0
@@ -35,12 +36,11 @@ fn carry_on(
     }
 
     steps += 1
-    if steps > max_steps { fail TooSlow { search: name } }
+    if steps > max_steps or Clock.monotonic() - start > max_time { fail TooSlow { search: name } }
   }
 
   took = Clock.monotonic() - start
   Console.print("{name}: {listed.size} listed, {steps} steps, {took}")
-  if took > 10s { fail TooSlow { search: name } }
   if Set.of(listed.map(found => found.members)).size != listed.size {
     fail WrongAnswer { search: name }
   }
@@ -58,13 +58,20 @@ fn numbers_below(size: Size) -> List<Int> { List.filled_by(size, i => i) }
 
 fn start_of(booking: Int) -> Int { 24 * (booking % 5) + 8 + 7 * (booking % 11) % 11 }
 
-fn is_under_way(booking: Int, hour: Int) -> Bool {
-  start_of(booking) <= hour < start_of(booking) + 1 + booking % 3
+fn fit_the_rooms(bookings: [Int], rooms: u8) -> Bool {
+  var under_way = [u8(0); 120]
+  for booking in bookings {
+    for later in 0..=booking % 3 {
+      edit count = under_way.get(start_of(booking) + later) else return false
+      if count >= rooms { return false }
+      count += 1
+    }
+  }
+
+  true
 }
 
-fn fit_three_rooms(bookings: [Int]) -> Bool {
-  bookings.all(new => bookings.count(other => is_under_way(other, start_of(new))) <= 3)
-}
+fn fit_three_rooms(bookings: [Int]) -> Bool { fit_the_rooms(bookings, 3) }
 
 fn timetable() {
   bookings = numbers_below(100)
@@ -122,6 +129,19 @@ fn fixing_bookings() {
   later = run("fixing 49", search, 4, 5000, fit_three_rooms)
   confirm("fixing 49", costs_of(later) == [46, 47, 47, 47])
   confirm("fixing 49", later.all(found => not found.members.any(i => i == 28 or i == 49)))
+}
+
+// The gate runs a development build, which is two or three times slower than a user's.
+fn fixing_after_a_long_listing() {
+  bookings = numbers_below(100)
+  var search = RankedSearch.new(bookings, :repair, bookings.map(booking => 1 + booking % 7))
+  seen = carry_on("a long listing", edit search, 100_000, 3_000_000, fit_three_rooms, 30s)
+  confirm("a long listing", costs_of(seen)[92_513..] == [50] + List.filled(7486, 51))
+
+  search.fix([0])
+  later = carry_on("fixing after it", edit search, 1, 3_000_000, fit_three_rooms, 30s)
+  confirm("fixing after it", costs_of(later) == [51] and not later[0].members.has(0))
+  confirm("fixing after it", not seen.has(later[0]))
 }
 
 // The first three of each group of four clash. With the last requirement, 120, so do the first two
@@ -240,5 +260,6 @@ fn main() {
   fixing_what_shrinks_the_clashes()
   fixing_among_ties()
   fixing_a_million()
+  fixing_after_a_long_listing()
   a_long_list()
 }
