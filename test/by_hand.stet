@@ -39,7 +39,52 @@ fn long_lists(edit rng: Rng) {
   }
 }
 
+// Each booking is the number of its slot, and they're in order.
+fn have_own_slots(bookings: [Int]) -> Bool {
+  for at in 1..bookings.size {
+    if bookings[at - 1] == bookings[at] { return false }
+  }
+
+  true
+}
+
+// After a `fix`, the next repair mustn't take much longer than it would if the caller started again
+// and passed over those that they had seen.
+fn fixing_late(edit rng: Rng) {
+  for highest_cost in [2, 7, 20] {
+    bookings = numbers_below(12).flat_map(slot => List.filled(2 + rng.below(3), slot))
+    costs = bookings.map(_ => 1 + rng.below(highest_cost))
+    count = 10_000 + rng.below(10_000)
+    job = "fixing after {count} repairs, with costs up to {highest_cost}"
+    var search = RankedSearch.new(bookings, :repair, costs), seen = Set<List<Size>>()
+    while seen.size < count and search.next(have_own_slots) is some(found) {
+      seen.add(found.positions)
+    }
+
+    // Few of the repairs drop the dearest booking, so most of them still stand.
+    mark = costs.find_max_by(cost => cost) else panic("there are no bookings")
+    search.fix([mark])
+    var again = RankedSearch.new(bookings, :repair, costs, fixed: [mark])
+    var fixed_time = 0s, again_time = 0s
+    loop {
+      start = Clock.monotonic()
+      progress = search.next_within(1, have_own_slots)
+      middle = Clock.monotonic()
+      other = again.next_within(1, have_own_slots)
+      is_new = other is :found(found) and seen.add(found.positions)
+      fixed_time += middle - start
+      again_time += Clock.monotonic() - middle
+      confirm(job, progress == if is_new { other } else { :paused })
+      if is_new { break }
+    }
+
+    Console.print("{job}: {fixed_time}, and {again_time} by hand")
+    if fixed_time > again_time * 3 { fail TooSlow { job } }
+  }
+}
+
 fn main() {
   var rng = random.new(1)
   long_lists(edit rng)
+  fixing_late(edit rng)
 }
