@@ -95,10 +95,6 @@ pub spec fn weigh(set: [Int], weights: [Weight]) -> Int {
 
 pub spec fn weight_at(element: Int, weights: [Weight]) -> Int { weights.get(element) else 0 }
 
-pub spec fn is_in_any(set: [Int], branches: [Branch]) -> Bool {
-  any branch in branches { branch.has(set) }
-}
-
 pub spec fn is_family(family: [List<Size>], size: Int) -> Bool {
   every set in family { is_distinct(set) and is_below(set, size) }
 }
@@ -159,12 +155,6 @@ pub fn Branch.lightest_open(self, set: [Size], weights: [Weight]) -> Size? {
 
   roles = @roles(weights.size)
   set.filter(element => roles[element] == :open).min_by(element => weights[element])
-}
-
-// Whether the set with these members is one of the branch's.
-pub fn Branch.includes(self, members: Set<Size>) -> Bool {
-  // Neighboring branches have much the same chosen elements, so the barred ones settle it sooner.
-  not @barred.any(element => members.has(element)) and @chosen.all(element => members.has(element))
 }
 
 pub fn Branch.is_sole_hit(self, element: Size, set: [Size]) -> Bool {

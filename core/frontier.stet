@@ -10,7 +10,7 @@
 
 part lemmas/frontier
 
-import ./branch { Branch, Weight, is_family, is_in_any, weigh, weight_at }
+import ./branch { Branch, Weight, is_family, weigh, weight_at }
 import ./queue { Queue }
 import ./sets { have_same_members, is_ascending, is_below, is_distinct, is_subset, meets, minus }
 import ./walk { State, hits_all, is_new }
@@ -164,26 +164,6 @@ pub fn Frontier.advance(edit self) {
   claim Branch.assess.calls.size + Branch.is_sole_hit.calls.size <= 1
 
   if @unreviewed > 0 { @review() } else { @assess_first() }
-}
-
-// The branches that are left, whether they're queued or parked.
-pub fn Frontier.into_branches(take self) -> List<Branch> {
-  // They have nothing that was accepted, and every new hitting set within the limit.
-  claim every set: List<Size> { not ((old @accepted).has(set) and is_in_any(set, result)) }
-  claim every set: List<Size> {
-    if is_new(set, old @family, old @accepted) and weigh(set, old @weights) <= old @limit {
-      is_in_any(set, result)
-    }
-  }
-
-  var branches = @queue.into_branches()
-  for each in take @parked { branches.push(take each.branch) }
-
-  prove every set: List<Size> {
-    is_in_any(set, branches) == (owners(set, old @queue, old @parked) > 0)
-  }
-
-  branches
 }
 
 // Puts a parked branch back in the queue if the newest set needs its needless element.

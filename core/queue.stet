@@ -49,12 +49,6 @@ pub fn Queue.take_first(edit self) -> Branch {
   @heap.pop(comes_before) else never
 }
 
-pub fn Queue.into_branches(take self) -> List<Branch> {
-  claim result == (old self).branches()
-
-  @heap.into_list()
-}
-
 // There can be exponentially many branches with one bound, so the nearest to a proposal goes first.
 fn comes_before(a: Branch, b: Branch) -> Bool {
   (a.bound, b.chosen.size, b.barred.size) < (b.bound, a.chosen.size, a.barred.size)

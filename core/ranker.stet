@@ -7,7 +7,7 @@
 
 part lemmas/ranker
 
-import ./branch { Weight, is_in_any, weigh, weight_at }
+import ./branch { Weight, weigh, weight_at }
 import ./explorer { Need }
 import ./frontier { Frontier, none_is_left, what_is_proposed }
 import ./history { History }
@@ -53,9 +53,7 @@ pub type Ranker {
     is_ascending(set) and is_below(set, @costs.size) and price(set, @costs) <= @history.highest_cost
   }
   // Nothing that has been shown can be shown again.
-  claim every set in @shown {
-    @frontier.accepted.has(set) or not @history.lets_through(set, price(set, @costs))
-  }
+  claim every set in @shown { not @history.lets_through(set, price(set, @costs)) }
   claim if @shrink is some(shrink) {
     @frontier.state == :proposing
       and not shrink.is_minimal()
@@ -91,9 +89,7 @@ pub spec fn is_owed(check: Check, kind: Kind, shown: [List<Size>], set: List<Siz
 
 // Whether the search has yet to come to a set, and will show it when it does.
 spec fn is_ahead(set: List<Size>, costs: [Cost], accepted: [List<Size>], history: History) -> Bool {
-  not accepted.has(set)
-    and history.highest_cost <= price(set, costs)
-    and history.lets_through(set, price(set, costs))
+  not accepted.has(set) and history.lets_through(set, price(set, costs))
 }
 
 // This falls with every step, so the search can only take so many.
@@ -253,8 +249,7 @@ pub fn Ranker.answer(edit self, is_consistent: Bool) -> List<Size>? {
 
     confirm_below(positions, @costs.size)
     cost = @cost_of(positions)
-    if not @history.is_unshown(positions, cost) { return none }
-    @history.note_shown(cost)
+    if not @history.add(positions, cost) { return none }
     @shown = proof_only(@shown + [positions])
     prove every check: Check, set: List<Size> {
       if (old self).agrees_with(check)
@@ -304,17 +299,7 @@ pub fn Ranker.restart(edit self, take fixed: List<Size>) {
     }
   }
 
-  fresh = Frontier.new(@frontier.weights, @frontier.limit)
-  left = replace(edit @frontier, fresh).into_branches()
-  prove every check: Check, set: List<Size> {
-    if (old self).agrees_with(check) and is_owed(check, :repair, @shown, set) {
-      is_in_any(set, left) or price(set, @costs) > @history.highest_cost
-    }
-  } by {
-    the_frontier_owes_it(old @frontier, @costs, check, :repair, set)
-  }
-
-  @history.note_restart(left)
+  @frontier = Frontier.new(@frontier.weights, @frontier.limit)
   @shrink = none
   @fixed = fixed
 
