@@ -226,6 +226,48 @@ fn fixing_a_million() {
   confirm("fixing all but two of a million", later is [found] and found.members == [spared])
 }
 
+fn want_one_version(pins: [Int]) -> Bool { pins.all(pin => pin < 30) or pins.all(pin => pin >= 30) }
+
+fn lack_some_of_each(pins: [Int]) -> Bool {
+  pins.count(pin => pin < 30) < 30 and pins.count(pin => pin >= 30) < 30
+}
+
+fn two_versions() {
+  pins = numbers_below(60)
+  repairs = run("two repairs", RankedSearch.new(pins, :repair), 9, 600_000, want_one_version)
+  clashes = run("two clashes", RankedSearch.new(pins, :clash), 9, 600_000, lack_some_of_each)
+  for listed in [repairs, clashes] {
+    confirm("two versions", listed.map(found => found.members).sorted() == [pins[..30], pins[30..]])
+    confirm("two versions", costs_of(listed) == [30, 30])
+  }
+}
+
+// Each link has a bit for each of its two nodes.
+fn keep_the_corners_apart(links: [Int]) -> Bool {
+  var reached = 1
+  for _ in 0..26 {
+    for link in links {
+      if link & reached != 0 { reached = reached | link }
+    }
+  }
+
+  reached & (1 << 25) == 0
+}
+
+fn a_network() {
+  var links = List<Int>()
+  for node in 0..26 {
+    if node < 13 { links.push((1 << node) | (1 << (node + 13))) }
+    if node % 13 < 12 { links.push((1 << node) | (1 << (node + 1))) }
+  }
+
+  repairs = run("a network", RankedSearch.new(links, :repair), 999, 600_000, keep_the_corners_apart)
+  var expected = List<Int>()
+  for at, count in [14, 24, 22, 20, 18, 16, 14, 12, 10, 8, 6, 5] { expected.grow_by(count, 2 + at) }
+
+  confirm("a network", costs_of(repairs) == expected)
+}
+
 fn has_no_bad_row(rows: [Int]) -> Bool { rows.all(row => row % 100 != 0) }
 
 fn a_long_list() {
@@ -261,5 +303,7 @@ fn main() {
   fixing_among_ties()
   fixing_a_million()
   fixing_after_a_long_listing()
+  two_versions()
+  a_network()
   a_long_list()
 }
