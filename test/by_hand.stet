@@ -83,8 +83,74 @@ fn fixing_late(edit rng: Rng) {
   }
 }
 
+// Takes up to `count` explanations, and gives the search twenty seconds.
+fn take_in_time(
+  job: Str,
+  take search: RankedSearch<Int>,
+  count: Size,
+  is_consistent: fn([Int]) -> Bool,
+) -> List<RankedExplanation<Int>> {
+  start = Clock.monotonic()
+  var listed = List<RankedExplanation<Int>>()
+  while listed.size < count {
+    match search.next_within(100, is_consistent) {
+      :found(found) => listed.push(found)
+      :paused => {}
+      :finished => break
+    }
+
+    if Clock.monotonic() - start > 20s { fail TooSlow { job } }
+  }
+
+  Console.print("{job}: {listed.size} listed, {Clock.monotonic() - start}")
+  listed
+}
+
+// If an unranked search lists everything at once, the caller could just sort that.
+fn list_both_ways(
+  job: Str,
+  kind: Kind,
+  costs: [Int],
+  fixed: [Int],
+  is_consistent: fn([Int]) -> Bool,
+) {
+  var unranked = Search.with_fixed(numbers_below(costs.size), fixed, favor: kind)
+  var expected = List<(i128, List<Size>)>()
+  while unranked.next(is_consistent) is some(found) {
+    cost = found.positions.sum(position => i128(costs[position]))
+    if found.kind == kind { expected.push((cost, found.positions)) }
+  }
+
+  search = RankedSearch.new(numbers_below(costs.size), kind, costs, fixed: fixed)
+  listed = take_in_time(job, search, expected.size + 1, is_consistent)
+  confirm(job, listed.map(found => found.cost).is_sorted())
+  confirm(job, listed.map(found => (found.cost, found.positions)).sorted() == expected.sorted())
+}
+
+// There are just a few explanations of the kind that's asked for, but they're large, and overlap
+// little. So there are thousands of the other kind.
+fn few_but_large(edit rng: Rng) {
+  for kind in Kind.all {
+    for (count, lowest_cost, highest_cost) in [(2, 1, 1), (3, 0, 9), (3, 1, 1_000_000_000)] {
+      size = 60 + rng.below(15)
+      costs = numbers_below(size).map(_ => lowest_cost + rng.below(highest_cost - lowest_cost + 1))
+      var sets = List.filled(count, List<Int>())
+      for member in 1..size {
+        for _ in 0..1 + Int(rng.below(10) == 0) { _ = sets[rng.below(count)].push_unique(member) }
+      }
+
+      job = "{count} of kind {kind.name} among {size}, with costs up to {highest_cost}"
+      list_both_ways(job, kind, costs, [0], subset => match kind {
+        :clash => not sets.any(clash => clash.all(member => subset.has(member)))
+        :repair => sets.any(repair => not repair.any(member => subset.has(member)))
+      })
+    }
+  }
+}
+
 fn main() {
   var rng = random.new(1)
   long_lists(edit rng)
   fixing_late(edit rng)
+  few_but_large(edit rng)
 }

@@ -237,7 +237,8 @@ fn two_versions() {
   repairs = run("two repairs", RankedSearch.new(pins, :repair), 9, 600_000, want_one_version)
   clashes = run("two clashes", RankedSearch.new(pins, :clash), 9, 600_000, lack_some_of_each)
   for listed in [repairs, clashes] {
-    confirm("two versions", listed.map(found => found.members).sorted() == [pins[..30], pins[30..]])
+    sets = listed.map(found => found.members).sorted()
+    confirm("two versions", sets == [copy pins[..30], copy pins[30..]])
     confirm("two versions", costs_of(listed) == [30, 30])
   }
 }
