@@ -12,8 +12,9 @@ part ranked
 
 import ./core/explorer { Explorer }
 import ./core/frontier { Frontier }
+import ./core/goal { Cost, total_cost }
 import ./core/meaning { Check, is_within, price }
-import ./core/ranker { Cost, Ranker }
+import ./core/ranker { Ranker }
 import ./core/sets { have_same_members, is_ascending, is_below, is_subset, meets }
 import ./core/walk { Walk }
 

@@ -182,7 +182,7 @@ fn RankedSearch.step<T: Copy, E>(
   RankedExplanation {
     kind: @ranker.kind,
     members: members_at(@requirements, positions),
-    cost: @ranker.cost_of(positions),
+    cost: total_cost(positions, @ranker.costs),
     positions,
   }
 }

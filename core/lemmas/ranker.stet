@@ -1,50 +1,6 @@
-// Why the lightest hitting sets are the cheapest explanations.
+// What a ranked search has shown, and what it hasn't.
 
 part of ranker
-
-// The members that cost 0 weigh less in all than a cost of 1 does.
-proof fn weight_follows_cost(set: [Int], weights: [Weight], costs: [Cost]) {
-  require are_scaled(weights, costs) and is_distinct(set) and is_below(set, costs.size)
-
-  spec scaled = price(set, costs) * (costs.size + 1)
-  claim scaled <= weigh(set, weights) <= scaled + costs.size
-  claim weigh(set, weights) <= costs.size * (1 << 78)
-
-  pigeonhole_in_range(set, position => position, 0, costs.size)
-  sum_bounds(set, position => weight_at(position, weights), 0, 1 << 78)
-  each_adds_its_cost(set, weights, costs)
-}
-
-proof fn each_adds_its_cost(set: [Int], weights: [Weight], costs: [Cost]) {
-  decreases set.size
-  require are_scaled(weights, costs) and is_below(set, costs.size)
-
-  spec scaled = price(set, costs) * (costs.size + 1)
-  claim scaled <= weigh(set, weights) <= scaled + set.size
-
-  if set.size > 0 { each_adds_its_cost(set[..set.size - 1], weights, costs) }
-}
-
-proof fn limit_follows_ceiling(weight: Int, cost: Int, scale: Scale, ceiling: i128?) {
-  require cost * scale <= weight < (cost + 1) * scale and 0 <= weight <= 1 << 126
-  require is_within(0, ceiling)
-  claim (weight <= limit_of(ceiling, scale)) == is_within(cost, ceiling)
-}
-
-// Each element of a proposal is all that hits some opposite explanation, so none is needless.
-proof fn proposal_is_minimal(check: Check, kind: Kind, frontier: Frontier, proposal: [Size]) {
-  require frontier.state == :proposing and have_same_members(proposal, frontier.proposed())
-  require check.size == frontier.weights.size and check.explains(kind, frontier.proposed())
-  require every set in frontier.family { check.explains(kind.other(), set) }
-  claim check.explains_minimally(kind, proposal)
-
-  what_is_proposed(frontier)
-  prove every member in proposal { not check.explains(kind, minus(proposal, member)) } by {
-    if frontier.family.first_where(set => not meets(minus(proposal, member), set)) is some(set) {
-      opposite_kinds_meet(check, kind, minus(proposal, member), set)
-    }
-  }
-}
 
 // Each listed explanation is a minimal one, unless it has a position that has been fixed since.
 pub proof fn what_is_ranked(ranker: Ranker, check: Check) {
@@ -73,48 +29,5 @@ pub proof fn nothing_is_skipped(ranker: Ranker, check: Check, set: List<Size>) {
     not is_within(price(set, ranker.costs), ranker.ceiling)
   }
 
-  if is_missing {
-    frontier = ranker.frontier
-    the_frontier_owes_it(frontier, ranker.costs, check, ranker.kind, set)
-    if frontier.state == :finished { none_is_left(frontier, set) }
-  }
-}
-
-// A minimal explanation that the frontier hasn't accepted is a new hitting set, so the frontier has
-// accepted none that costs more.
-proof fn the_frontier_owes_it(
-  frontier: Frontier,
-  costs: [Cost],
-  check: Check,
-  kind: Kind,
-  set: List<Size>,
-) {
-  require are_scaled(frontier.weights, costs) and check.size == costs.size
-  require every known in frontier.family { check.explains(kind.other(), known) }
-  require every earlier in frontier.accepted {
-    is_ascending(earlier) and is_below(earlier, costs.size) and check.explains(kind, earlier)
-  }
-
-  require is_owed(check, kind, frontier.accepted, set)
-  claim is_new(set, frontier.family, frontier.accepted)
-  claim every earlier in frontier.accepted { price(earlier, costs) <= price(set, costs) }
-
-  prove every known in frontier.family { meets(set, known) } by {
-    opposite_kinds_meet(check, kind, set, known)
-  }
-
-  prove every earlier in frontier.accepted { not is_subset(earlier, set) } by {
-    nothing_is_smaller(check, kind, earlier, set)
-  }
-
-  // So it's a new hitting set,
-  prove is_new(set, frontier.family, frontier.accepted)
-
-  weight_follows_cost(set, frontier.weights, costs)
-
-  // and the frontier has accepted none that's heavier.
-  prove every earlier in frontier.accepted { price(earlier, costs) <= price(set, costs) } by {
-    weight_follows_cost(earlier, frontier.weights, costs)
-    prove weigh(earlier, frontier.weights) <= weigh(set, frontier.weights)
-  }
+  what_is_climbed(ranker.climber, check)
 }
