@@ -1,0 +1,151 @@
+// Finds the explanations of one kind, cheapest first, by running an unranked search to its end and
+// sorting them. Those that cost nothing needn't wait for that.
+//
+// To know that nothing is left, a search has to rule out every explanation of the other kind. The
+// climber shrinks and stores each of those, but here each takes one check, and is forgotten. So
+// this is far quicker if they're many, and those that are asked for are few.
+
+import ./explorer { Explorer, Need, nothing_is_missed, what_is_listed }
+import ./goal { Goal, total_cost }
+import ./meaning { Check, is_within, price }
+import ./sets { is_ascending, is_subset }
+
+pub type Sorter {
+  pub readonly goal: Goal,
+  explorer: Explorer,
+  waiting: Heap<Entry>,
+  // Only the claims keep this.
+  taken: ProofOnly<List<List<Size>>>,
+}
+  claim @goal.is_valid() and is_heap(@waiting.items(), is_cheaper)
+  claim @explorer.size == @goal.costs.size
+  claim @explorer.favor == @goal.kind and @explorer.fixed == @goal.fixed
+  claim every entry in @waiting.items() {
+    @explorer.listed(@goal.kind).has(entry.positions)
+      and @goal.admits(entry.positions)
+      and entry.cost == price(entry.positions, @goal.costs)
+  }
+  claim every set in @taken { @explorer.listed(@goal.kind).has(set) }
+  // It loses nothing within the ceiling.
+  claim every set in @explorer.listed(@goal.kind) {
+    not is_within(price(set, @goal.costs), @goal.ceiling)
+      or @taken.has(set)
+      or any entry in @waiting.items() { entry.positions == set }
+  }
+  // Nothing is taken while something cheaper could still come.
+  claim every set in @taken {
+    price(set, @goal.costs) == 0
+      or (@explorer.need() == :nothing
+        and every entry in @waiting.items() { price(set, @goal.costs) <= entry.cost })
+  }
+
+data Entry { cost: i128, positions: List<Size> }
+
+fn is_cheaper(a: Entry, b: Entry) -> Bool { a.cost < b.cost }
+
+// The explanations that `work` has returned.
+pub spec fn Sorter.found(self) -> [List<Size>] { @taken }
+
+// Whether all that it has concluded is true of this check.
+pub spec fn Sorter.agrees_with(self, check: Check) -> Bool { @explorer.agrees_with(check) }
+
+// This falls with every step, so the search can only take so many.
+pub spec fn Sorter.work_left(self) -> (Int, Int, Int, Int) {
+  left = @explorer.work_left()
+  (left.0, left.1, left.2, 2 * left.3 + @waiting.size)
+}
+
+pub fn Sorter.new(take goal: Goal) -> Sorter {
+  proved require goal.is_valid()
+  claim result.goal == old goal and result.found().size == 0
+  claim every check: Check {
+    if result.goal.matches(check) { result.agrees_with(check) }
+  }
+
+  explorer = Explorer.new(goal.costs.size, goal.kind, goal.fixed)
+  Sorter { goal, explorer, waiting: Heap(), taken: proof_only([]) }
+}
+
+// Whether to call `question` and `answer` next, or `work`, or nothing since the search is over.
+pub fn Sorter.need(self) -> Need {
+  if @has_the_cheapest() { :work } else { @explorer.need() }
+}
+
+fn Sorter.has_the_cheapest(self) -> Bool {
+  @waiting.peek() is some(first) and (first.cost == 0 or @explorer.need() == :nothing)
+}
+
+// Makes one move, which may be to return the positions of the next explanation.
+pub fn Sorter.work(edit self) -> List<Size>? {
+  require @need() == :work
+  claim @work_left() < (old self).work_left()
+  claim match result {
+    some(positions) => @found() == (old self).found() + [positions] and @goal.admits(positions)
+    none => @found() == (old self).found()
+  }
+
+  claim every check: Check {
+    if (old self).agrees_with(check) { @agrees_with(check) }
+  }
+
+  if @has_the_cheapest() { return @take_cheapest() }
+  @explorer.work()
+  none
+}
+
+// This is public so that the claims can count it as a move.
+pub fn Sorter.take_cheapest(edit self) -> List<Size> {
+  proved require @has_the_cheapest()
+
+  entry = @waiting.pop(is_cheaper) else never
+  @taken = proof_only(@taken + [entry.positions])
+  entry.positions
+}
+
+// The positions of the subset to check, in ascending order.
+pub fn Sorter.question(self) -> List<Size> {
+  claim is_ascending(result) and is_subset(@goal.fixed, result)
+  claim result.all(position => position < @goal.costs.size)
+  claim every check: Check { @is_right(check.allows(result), check) }
+
+  @explorer.question()
+}
+
+// Whether this is what the check says to the question.
+pub spec fn Sorter.is_right(self, is_consistent: Bool, check: Check) -> Bool {
+  is_consistent == check.allows(@explorer.question())
+}
+
+// Takes the answer to `question()`.
+pub fn Sorter.answer(edit self, is_consistent: Bool) {
+  require @need() == :check
+  claim @work_left() < (old self).work_left() and @found() == (old self).found()
+  claim every check: Check {
+    if (old self).agrees_with(check) and (old self).is_right(is_consistent, check) {
+      @agrees_with(check)
+    }
+  }
+
+  found = @explorer.answer(is_consistent) else return
+  if found.kind != @goal.kind { return }
+  cost = total_cost(found.positions, @goal.costs)
+  if @goal.ceiling is some(most) and cost > most { return }
+  @waiting.push(Entry { cost, positions: found.positions }, is_cheaper)
+}
+
+// What it has found is the cheapest, and once it's over, that's all.
+pub proof fn what_is_sorted(sorter: Sorter, check: Check) {
+  require sorter.agrees_with(check)
+  claim sorter.goal.starts_with(check, sorter.found())
+  claim if sorter.need() == :nothing { sorter.goal.is_met_by(check, sorter.found()) }
+
+  goal = sorter.goal
+  what_is_listed(sorter.explorer, check, goal.kind)
+  prove every set: List<Size> {
+    if goal.wants(check, set) and sorter.explorer.need() == :nothing {
+      sorter.explorer.listed(goal.kind).has(set)
+    }
+  } by {
+    nothing_is_missed(sorter.explorer, check, goal.kind, set)
+  }
+}

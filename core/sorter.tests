@@ -1,0 +1,36 @@
+// The clashes that a sorter returns in so many steps, where a subset can't have all of any of
+// these.
+fn listed(
+  clashes: [List<Size>],
+  costs: List<Int>,
+  ceiling: i128? = none,
+  max_steps: Size = 999,
+) -> List<List<Size>> {
+  var sorter =
+    Sorter.new(Goal { kind: :clash, costs: costs.map(c => goal.Cost(c)), ceiling, fixed: [] })
+  var found = List<List<Size>>()
+  for _ in 0..max_steps {
+    match sorter.need() {
+      :check => {
+        subset = sorter.question()
+        sorter.answer(not clashes.any(clash => clash.all(member => subset.has(member))))
+      }
+      :work => if sorter.work() is some(positions) { found.push(positions) }
+      :nothing => break
+    }
+  }
+
+  found
+}
+
+const path: List<List<Size>> = [[0, 1], [1, 2], [2, 3]]
+
+expect listed(path, [5, 2, 1, 3]) == [[1, 2], [2, 3], [0, 1]]
+expect listed(path, [5, 2, 1, 3], ceiling: 4) == [[1, 2], [2, 3]]
+expect listed([], [1, 1]) == []
+expect listed([[]], [1, 1]) == [[]]
+
+test "only what's free comes before the end of the unranked search" {
+  expect listed(path, [0, 0, 1, 1], max_steps: 7) == [[0, 1]]
+  expect listed(path, [0, 1, 1, 1], max_steps: 7) == []
+}
