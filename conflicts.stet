@@ -16,6 +16,7 @@ import ./core/goal { Cost, total_cost }
 import ./core/meaning { Check, is_within, price }
 import ./core/ranker { Ranker }
 import ./core/sets { have_same_members, is_ascending, is_below, is_subset, meets }
+import ./core/sorter { Sorter }
 import ./core/walk { Walk }
 
 // Either `:clash` or `:repair`.
@@ -236,7 +237,10 @@ fn checked_positions(marks: [Int], size: Size) -> List<Size> fails Refusal {
 
 // How many checks and moves this call has made so far.
 spec fn steps_taken() -> Int {
-  ask.calls.size + Walk.advance.calls.size + Frontier.advance.calls.size
+  ask.calls.size
+    + Walk.advance.calls.size
+    + Frontier.advance.calls.size
+    + Sorter.take_cheapest.calls.size
 }
 
 // Whether the search is nearer its end than it was. That can't happen forever.

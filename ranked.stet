@@ -171,14 +171,13 @@ fn RankedSearch.step<T: Copy, E>(
   claim if succeeds { @is_further_than(old self) }
   claim steps_taken() == 1 except [is_consistent]
 
-  if @ranker.need() == :work {
-    @ranker.work()
-    return none
+  // Nothing changes until the check has answered, so its failure can't spoil the search.
+  var answer: Bool? = none
+  if @ranker.need() == :check {
+    answer = ask(members_at(@requirements, @ranker.question()), is_consistent)
   }
 
-  // Nothing changes until the check has answered, so its failure can't spoil the search.
-  answer = ask(members_at(@requirements, @ranker.question()), is_consistent)
-  positions = try @ranker.answer(answer)
+  positions = try @ranker.step(answer)
   RankedExplanation {
     kind: @ranker.kind,
     members: members_at(@requirements, positions),

@@ -15,7 +15,7 @@ import ./goal { Cost, Goal }
 import ./meaning {
   Check, Kind, is_within, kinds_are_dual, nothing_is_smaller, opposite_kinds_meet, price,
 }
-import ./questions { all_but, confirm_below, subset_to_check }
+import ./questions { all_but, subset_to_check }
 import ./sets { have_same_members, is_ascending, is_below, is_distinct, is_subset, meets, minus }
 import ./shrink { Shrink }
 import ./walk { is_new }
@@ -28,6 +28,8 @@ pub type Climber {
   frontier: Frontier,
   // The fixed positions are left out of whatever is shrunk, so the frontier never learns of them.
   shrink: Shrink?,
+  // The total size of the frontier's sets.
+  stored: F64 = 0.0,
 }
   claim @goal.is_valid()
   claim are_scaled(@frontier.weights, @goal.costs)
@@ -124,6 +126,11 @@ pub fn Climber.need(self) -> Need {
   }
 }
 
+// About how many positions `work` would look at.
+pub fn Climber.effort(self) -> F64 {
+  F64(@goal.costs.size) + if @frontier.unreviewed > 0 { 0.0 } else { @stored }
+}
+
 pub fn Climber.work(edit self) {
   require @need() == :work
   claim @work_left() < (old self).work_left() and @found() == (old self).found()
@@ -137,20 +144,18 @@ pub fn Climber.work(edit self) {
 // The positions of the subset to check, in ascending order.
 pub fn Climber.question(self) -> List<Size> {
   require @need() == :check
-  claim is_ascending(result) and is_subset(@goal.fixed, result)
-  claim result.all(position => position < @goal.costs.size)
+  claim is_ascending(result)
+    and is_subset(@goal.fixed, result)
+    and is_below(result, @goal.costs.size)
   claim every check: Check {
     if @agrees_with(check) { @is_right(check.allows(result), check) }
   }
 
-  positions = if @shrink is some(shrink) {
+  if @shrink is some(shrink) {
     subset_to_check(@goal.kind.other(), shrink.trial(), @goal.fixed, @goal.costs.size)
   } else {
     subset_to_check(@goal.kind, copy @frontier.proposal(), @goal.fixed, @goal.costs.size)
   }
-
-  confirm_below(positions, @goal.costs.size)
-  positions
 }
 
 // Whether this is what the check says to the question.
@@ -211,6 +216,7 @@ pub fn Climber.answer(edit self, is_consistent: Bool) -> List<Size>? {
   if @shrink is some(shrink) and shrink.is_minimal() {
     missed = copy shrink.members
     @shrink = none
+    @stored += F64(missed.size)
     @frontier.reject(missed)
   }
 

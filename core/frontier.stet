@@ -24,7 +24,7 @@ pub type Frontier {
   queue: Queue,
   parked: List<Parked> = [],
   // So many parked branches, from the first on, haven't been compared with the newest set.
-  unreviewed: Size = 0,
+  pub readonly unreviewed: Size = 0,
   // Only the claims keep this.
   pub readonly accepted: ProofOnly<List<List<Size>>>,
 }

@@ -1,32 +1,44 @@
-// The ranked search, on the requirements' positions. It shows what the climber finds, unless that
-// was shown before more was fixed.
+// The ranked search, on the requirements' positions. No one way of listing is quick for every
+// problem, so several take turns. An explanation is shown when the first of them finds it, and the
+// search is over as soon as any of them is.
 
 part lemmas/ranker
 
-import ./climber { Climber, what_is_climbed }
+import ./climber { Climber }
 import ./explorer { Need }
 import ./goal { Cost, Goal, total_cost }
 import ./history { History }
+import ./lister { Lister, what_is_found }
 import ./meaning { Check, Kind, fixing_filters_repairs, is_within, price }
 import ./questions { confirm_below }
 import ./sets { have_same_members, is_ascending, is_below, is_subset, meets }
+import ./sorter { Sorter }
+import ./turns { Turns }
+
+// The sorter makes many checks, so it waits until the climber has had a few tenths of a second.
+const sorters_wait = 50_000_000.0
 
 pub type Ranker {
   pub readonly kind: Kind,
   pub readonly costs: List<Cost>,
   pub readonly ceiling: i128?,
   pub readonly fixed: List<Size>,
-  climber: Climber,
+  listers: List<Lister>,
+  turns: Turns,
   history: History,
   // Only the claims keep this.
   shown: ProofOnly<List<List<Size>>>,
 }
-  claim @climber.goal == Goal { kind: @kind, costs: @costs, ceiling: @ceiling, fixed: @fixed }
+  claim @turns.debts.size == @listers.size
+  claim every lister in @listers {
+    lister.goal() == Goal { kind: @kind, costs: @costs, ceiling: @ceiling, fixed: @fixed }
+  }
   claim is_ascending(@fixed) and is_below(@fixed, @costs.size)
   claim @history.highest_cost >= 0 and is_within(@history.highest_cost, @ceiling)
   claim every set in @shown { is_below(set, @costs.size) }
   // Nothing that has been shown or passed over can be shown again.
-  claim are_behind(@shown, @history, @costs) and are_behind(@climber.found(), @history, @costs)
+  claim are_behind(@shown, @history, @costs)
+  claim every lister in @listers { are_behind(lister.found(), @history, @costs) }
 
 // The explanations that it has returned.
 pub spec fn Ranker.listed(self) -> [List<Size>] { @shown }
@@ -38,7 +50,7 @@ spec fn Ranker.goal(self) -> Goal {
 // Whether all that it has concluded is true of this check.
 pub spec fn Ranker.agrees_with(self, check: Check) -> Bool {
   @goal().matches(check)
-    and @climber.agrees_with(check)
+    and (every lister in @listers { lister.agrees_with(check) })
     and (every set in @shown { meets(set, @fixed) or check.explains_minimally(@kind, set) })
     and every set: List<Size> {
       if @goal().wants(check, set) and not @shown.has(set) {
@@ -54,7 +66,16 @@ spec fn are_behind(sets: [List<Size>], history: History, costs: [Cost]) -> Bool 
 }
 
 // This falls with every step, so the search can only take so many.
-pub spec fn Ranker.work_left(self) -> (Int, Int, Int, Int) { @climber.work_left() }
+pub spec fn Ranker.work_left(self) -> (Int, Int, Int, Int) {
+  claim result.0 >= 0 and result.1 >= 0 and result.2 >= 0 and result.3 >= 0
+
+  (
+    @listers.sum(lister => lister.work_left().0),
+    @listers.sum(lister => lister.work_left().1),
+    @listers.sum(lister => lister.work_left().2),
+    @listers.sum(lister => lister.work_left().3),
+  )
+}
 
 pub fn Ranker.new(
   kind: Kind,
@@ -71,22 +92,34 @@ pub fn Ranker.new(
     }
   }
 
-  climber = Climber.new(Goal { kind, costs, ceiling, fixed })
-  Ranker { kind, costs, ceiling, fixed, climber, history: History.new(), shown: proof_only([]) }
+  (listers, turns) = start(Goal { kind, costs, ceiling, fixed })
+  Ranker {
+    kind,
+    costs,
+    ceiling,
+    fixed,
+    listers,
+    turns,
+    history: History.new(),
+    shown: proof_only([]),
+  }
 }
 
-// Whether to call `question` and `answer` next, or `work`, or nothing since the search is over.
-pub fn Ranker.need(self) -> Need { @climber.need() }
-
-pub fn Ranker.work(edit self) {
-  require @need() == :work
-  claim @work_left() < (old self).work_left() and @listed() == (old self).listed()
+fn start(goal: Goal) -> (List<Lister>, Turns) {
+  proved require goal.is_valid()
+  claim result.1.debts.size == result.0.size
+  claim every lister in result.0 { lister.goal() == goal and lister.found().size == 0 }
   claim every check: Check {
-    if (old self).agrees_with(check) { @agrees_with(check) }
+    if goal.matches(check) {
+      every lister in result.0 { lister.agrees_with(check) }
+    }
   }
 
-  @climber.work()
+  ([:climber(Climber.new(goal)), :sorter(Sorter.new(goal))], Turns.new([sorters_wait]))
 }
+
+// Whether the next step is a check or a move, or there's none since the search is over.
+pub fn Ranker.need(self) -> Need { @listers[@turns.current].need() }
 
 // The positions of the subset to check, in ascending order.
 pub fn Ranker.question(self) -> List<Size> {
@@ -97,18 +130,20 @@ pub fn Ranker.question(self) -> List<Size> {
     if @agrees_with(check) { @is_right(check.allows(result), check) }
   }
 
-  @climber.question()
+  positions = @listers[@turns.current].question()
+  confirm_below(positions, @costs.size)
+  positions
 }
 
 // Whether this is what the check says to the question.
 pub spec fn Ranker.is_right(self, is_consistent: Bool, check: Check) -> Bool {
-  @climber.is_right(is_consistent, check)
+  @listers[@turns.current].is_right(is_consistent, check)
 }
 
-// Takes the answer to `question()`, and returns the positions of the explanation that it completes,
-// if any, in ascending order.
-pub fn Ranker.answer(edit self, is_consistent: Bool) -> List<Size>? {
-  require @need() == :check
+// Takes the answer to `question()`, or makes a move if there's no question. Returns the positions
+// of the explanation to show, if any, in ascending order.
+pub fn Ranker.step(edit self, answer: Bool?) -> List<Size>? {
+  require @need() == if answer is none { :work } else { :check }
   claim @work_left() < (old self).work_left()
   claim if result is some(positions) { positions.all(position => position < @costs.size) }
   claim match result {
@@ -120,16 +155,30 @@ pub fn Ranker.answer(edit self, is_consistent: Bool) -> List<Size>? {
   }
 
   claim every check: Check {
-    if (old self).agrees_with(check) and (old self).is_right(is_consistent, check) {
+    if (old self).agrees_with(check)
+        and (answer is not some(given) or (old self).is_right(given, check)) {
       @agrees_with(check)
     }
   }
 
-  positions = try @climber.answer(is_consistent)
+  turn = @turns.current
+  if answer is none {
+    @turns.charge_move(@listers[turn].effort())
+  } else {
+    @turns.charge_check(@costs.size)
+  }
+
+  found = @listers[turn].step(answer)
+  if found is not none { @turns.reward_a_find() }
+  if @listers[turn].need() != :nothing { @turns.pass() }
+
+  positions = try found
   prove every check: Check {
-    if @climber.agrees_with(check) { @climber.goal.starts_with(check, @climber.found()) }
+    if @listers[turn].agrees_with(check) {
+      @listers[turn].goal().starts_with(check, @listers[turn].found())
+    }
   } by {
-    what_is_climbed(@climber, check)
+    what_is_found(@listers[turn], check)
   }
 
   confirm_below(positions, @costs.size)
@@ -152,7 +201,9 @@ pub fn Ranker.restart(edit self, take fixed: List<Size>) {
     }
   }
 
-  @climber = Climber.new(Goal { kind: @kind, costs: @costs, ceiling: @ceiling, fixed })
+  (listers, turns) = start(Goal { kind: @kind, costs: @costs, ceiling: @ceiling, fixed })
+  @listers = listers
+  @turns = turns
   @fixed = fixed
 
   prove every check: Check, stricter: Check, set: List<Size> {

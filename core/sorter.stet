@@ -8,17 +8,18 @@
 import ./explorer { Explorer, Need, nothing_is_missed, what_is_listed }
 import ./goal { Goal, total_cost }
 import ./meaning { Check, is_within, price }
-import ./sets { is_ascending, is_subset }
+import ./sets { is_ascending, is_below, is_subset }
 
 pub type Sorter {
   pub readonly goal: Goal,
   explorer: Explorer,
   waiting: Heap<Entry>,
+  // The total size of the explorer's sets.
+  stored: F64 = 0.0,
   // Only the claims keep this.
   taken: ProofOnly<List<List<Size>>>,
-}
+} where explorer.size == goal.costs.size
   claim @goal.is_valid() and is_heap(@waiting.items(), is_cheaper)
-  claim @explorer.size == @goal.costs.size
   claim @explorer.favor == @goal.kind and @explorer.fixed == @goal.fixed
   claim every entry in @waiting.items() {
     @explorer.listed(@goal.kind).has(entry.positions)
@@ -75,6 +76,11 @@ fn Sorter.has_the_cheapest(self) -> Bool {
   @waiting.peek() is some(first) and (first.cost == 0 or @explorer.need() == :nothing)
 }
 
+// About how many positions `work` would look at. The walk passes over most of its sets.
+pub fn Sorter.effort(self) -> F64 {
+  if @has_the_cheapest() { 0.0 } else { F64(@goal.costs.size) + @stored / 4.0 }
+}
+
 // Makes one move, which may be to return the positions of the next explanation.
 pub fn Sorter.work(edit self) -> List<Size>? {
   require @need() == :work
@@ -104,8 +110,9 @@ pub fn Sorter.take_cheapest(edit self) -> List<Size> {
 
 // The positions of the subset to check, in ascending order.
 pub fn Sorter.question(self) -> List<Size> {
-  claim is_ascending(result) and is_subset(@goal.fixed, result)
-  claim result.all(position => position < @goal.costs.size)
+  claim is_ascending(result)
+    and is_subset(@goal.fixed, result)
+    and is_below(result, @goal.costs.size)
   claim every check: Check { @is_right(check.allows(result), check) }
 
   @explorer.question()
@@ -128,6 +135,7 @@ pub fn Sorter.answer(edit self, is_consistent: Bool) {
 
   found = @explorer.answer(is_consistent) else return
   if found.kind != @goal.kind { return }
+  @stored += F64(found.positions.size)
   cost = total_cost(found.positions, @goal.costs)
   if @goal.ceiling is some(most) and cost > most { return }
   @waiting.push(Entry { cost, positions: found.positions }, is_cheaper)

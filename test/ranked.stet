@@ -5,6 +5,7 @@ import conflicts { Kind, RankedExplanation, RankedSearch, Search }
 
 data WrongAnswer { search: Text }
 data TooSlow { search: Text }
+data TooManyChecks { search: Text }
 
 // Lists `count` explanations, or all that there are if that's fewer.
 fn run(
@@ -234,8 +235,8 @@ fn lack_some_of_each(pins: [Int]) -> Bool {
 
 fn two_versions() {
   pins = numbers_below(60)
-  repairs = run("two repairs", RankedSearch.new(pins, :repair), 9, 600_000, want_one_version)
-  clashes = run("two clashes", RankedSearch.new(pins, :clash), 9, 600_000, lack_some_of_each)
+  repairs = run("two repairs", RankedSearch.new(pins, :repair), 9, 700_000, want_one_version)
+  clashes = run("two clashes", RankedSearch.new(pins, :clash), 9, 700_000, lack_some_of_each)
   for listed in [repairs, clashes] {
     sets = listed.map(found => found.members).sorted()
     confirm("two versions", sets == [copy pins[..30], copy pins[30..]])
@@ -262,11 +263,48 @@ fn a_network() {
     if node % 13 < 12 { links.push((1 << node) | (1 << (node + 1))) }
   }
 
-  repairs = run("a network", RankedSearch.new(links, :repair), 999, 600_000, keep_the_corners_apart)
+  repairs =
+    run("a network", RankedSearch.new(links, :repair), 999, 2_000_000, keep_the_corners_apart)
   var expected = List<Int>()
   for at, count in [14, 24, 22, 20, 18, 16, 14, 12, 10, 8, 6, 5] { expected.grow_by(count, 2 + at) }
 
   confirm("a network", costs_of(repairs) == expected)
+}
+
+fn limit_checks(
+  name: Str,
+  take search: RankedSearch<Int>,
+  count: Size,
+  max_checks: Size,
+  is_consistent: fn([Int]) -> Bool,
+) {
+  var checks_left = max_checks
+  for _ in 0..count {
+    _ = search.next(subset => {
+      if checks_left == 0 { fail TooManyChecks { search: name } }
+      checks_left -= 1
+      is_consistent(subset)
+    })
+  }
+
+  Console.print("{name}: {max_checks - checks_left} checks")
+}
+
+// A caller's check can be dear. So the quick searches in the README may make at most twice the
+// checks that the climber did by itself.
+fn few_checks() {
+  bookings = numbers_below(100)
+  costs = bookings.map(booking => 1 + booking % 7)
+  limit_checks("repairs", RankedSearch.new(bookings, :repair, costs), 4, 2 * 985, fit_three_rooms)
+  twenty = [7, 8, 28, 29, 35, 37, 43, 49, 50, 56, 58, 59, 64, 65, 70, 71, 77, 86, 92, 98]
+  stricter = RankedSearch.new(bookings, :repair, costs, fixed: twenty)
+  limit_checks("twenty fixed", stricter, 4, 2 * 480, fit_three_rooms)
+  collisions = RankedSearch.new(bookings, :clash, ceiling: 4)
+  limit_checks("collisions", collisions, 70, 2 * 8733, fit_three_rooms)
+  pairs = RankedSearch.new(numbers_below(198), :clash, ceiling: 2)
+  limit_checks("66 slots", pairs, 199, 2 * 47_035, subset => have_own_slots(subset, 3))
+  crowded = RankedSearch.new(numbers_below(45), :repair)
+  limit_checks("15 slots", crowded, 1, 2 * 505, subset => have_own_slots(subset, 3))
 }
 
 fn has_no_bad_row(rows: [Int]) -> Bool { rows.all(row => row % 100 != 0) }
@@ -304,6 +342,7 @@ fn main() {
   fixing_among_ties()
   fixing_a_million()
   fixing_after_a_long_listing()
+  few_checks()
   two_versions()
   a_network()
   a_long_list()

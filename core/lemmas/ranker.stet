@@ -29,5 +29,5 @@ pub proof fn nothing_is_skipped(ranker: Ranker, check: Check, set: List<Size>) {
     not is_within(price(set, ranker.costs), ranker.ceiling)
   }
 
-  what_is_climbed(ranker.climber, check)
+  what_is_found(ranker.listers[ranker.turns.current], check)
 }

@@ -1,0 +1,93 @@
+// Searches that are small enough to compare with trying every subset never give the other listers
+// a turn. So here the turns are handed out by the test.
+import /tests/model { by_trying_every_subset, mask_of, members_of, monotone_tables, numbers_below }
+
+fn Ranker.give_turn_to(edit self, lister: Size) {
+  @turns =
+    Turns.new(List.filled_by(@listers.size - 1, at => if at + 1 == lister { -1.0 } else { 1.0 }))
+  @turns.pass()
+}
+
+// A ranker, and what its caller knows of it. Each set has a bit for each member.
+data Run { ranker: Ranker, answers: List<Bool>, owed: List<Int> }
+
+fn Run.new(kind: Kind, costs: [Int], ceiling: Int?, take answers: List<Bool>) -> Run {
+  all = by_trying_every_subset(costs.size, subset => answers[subset])
+  ranker = Ranker.new(kind, costs.map(cost => Cost(cost)), ceiling, [])
+  var run = Run { ranker, answers, owed: if kind == :clash { all.clashes } else { all.repairs } }
+  run.owed = run.owed.filter(set => ceiling is not some(most) or run.cost_of(set) <= most)
+  run
+}
+
+fn Run.cost_of(self, set: Int) -> Int {
+  members_of(set, @ranker.costs.size).sum(i => Int(@ranker.costs[i]))
+}
+
+fn Run.is_finished(self) -> Bool { @ranker.need() == :nothing }
+
+// Whatever is shown has to be the cheapest that's owed, and in the end nothing can be owed.
+fn Run.step(edit self, lister: Size) {
+  if @is_finished() { return }
+  @ranker.give_turn_to(lister % @ranker.listers.size)
+  var answer: Bool? = none
+  if @ranker.need() == :check { answer = @answers[mask_of(@ranker.question())] }
+  if @ranker.step(answer) is some(positions) {
+    set = mask_of(positions)
+    expect @owed.has(set) and @owed.all(other => @cost_of(set) <= @cost_of(other))
+    @owed.retain(other => other != set)
+  }
+
+  if @is_finished() { expect @owed == [] }
+}
+
+fn Run.fix(edit self, mark: Size) {
+  if @ranker.kind == :clash or @is_finished() { return }
+  @ranker.restart(Set.of(@ranker.fixed + [mark]).keys().sorted())
+  @owed.retain(set => (set >> mark) & 1 == 0)
+}
+
+test "any lister can take over from any other after any step, for every monotone check on four" {
+  kind = each(Kind.all)
+  costs: List<Int> = each([1, 1, 1, 1], [0, 0, 0, 0], [2, 0, 1, 1])
+  ceiling: Int? = each(none, 1)
+  for answers in monotone_tables(4) {
+    for first in 0..3 {
+      var run = Run.new(kind, costs, ceiling, answers)
+      while not run.is_finished() {
+        for second in 0..3 {
+          var other = copy run
+          while not other.is_finished() { other.step(second) }
+        }
+
+        run.step(first)
+      }
+    }
+  }
+}
+
+type Member = Int where 0 <= it < 9
+type Few = Int where 0 <= it <= 2
+type Steps = Int where 0 <= it <= 60
+type Action = steps(Few, Steps) | fix(Member)
+
+test "they can take any turns, with more fixed along the way" (
+  triples: List<(Member, Member, Member)>,
+  kind: Kind,
+  costs: [Few; 9],
+  ceiling: Steps?,
+  actions: List<Action>,
+) {
+  clashes = triples.map(((a, b, c)) => (1 << a) | (1 << b) | (1 << c))
+  answers = numbers_below(512).map(subset => not clashes.any(clash => subset & clash == clash))
+  var run = Run.new(kind, costs.map(cost => Int(cost)), ceiling, answers)
+  for action in actions {
+    match action {
+      :steps(lister, count) => for _ in 0..count { run.step(lister) }
+      :fix(mark) => run.fix(mark)
+    }
+  }
+
+  while not run.is_finished() {
+    for lister in 0..3 { run.step(lister) }
+  }
+}
