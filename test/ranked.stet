@@ -271,6 +271,28 @@ fn a_network() {
   confirm("a network", costs_of(repairs) == expected)
 }
 
+fn free_repairs() {
+  bookings = numbers_below(198)
+  costs = bookings.map(booking => if booking % 10 == 0 { 5 } else { 0 })
+  search = RankedSearch.new(bookings, :repair, costs, ceiling: 0)
+  repairs = run("free repairs", search, 4, 200_000, subset => have_own_slots(subset, 3))
+  confirm("free repairs", costs_of(repairs) == [0, 0, 0, 0])
+  for found in repairs {
+    confirm("free repairs", found.members.map(i => i / 3) == numbers_below(132).map(i => i / 2))
+    confirm("free repairs", not found.members.any(booking => booking % 10 == 0))
+  }
+
+  timetable = numbers_below(100)
+  all_free = RankedSearch.new(timetable, :repair, List.filled(100, 0))
+  moves = run("two rooms for free", all_free, 4, 200_000, subset => fit_the_rooms(subset, 2))
+  confirm("two rooms for free", costs_of(moves) == [0, 0, 0, 0])
+  for found in moves {
+    kept = timetable.filter(booking => not found.members.has(booking))
+    confirm("two rooms for free", fit_the_rooms(kept, 2))
+    confirm("two rooms for free", not found.members.any(moved => fit_the_rooms(kept + [moved], 2)))
+  }
+}
+
 fn limit_checks(
   name: Str,
   take search: RankedSearch<Int>,
@@ -343,6 +365,7 @@ fn main() {
   fixing_a_million()
   fixing_after_a_long_listing()
   few_checks()
+  free_repairs()
   two_versions()
   a_network()
   a_long_list()
