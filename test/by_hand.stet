@@ -148,9 +148,45 @@ fn few_but_large(edit rng: Rng) {
   }
 }
 
+// Whether some slot has lost two of its bookings. The clashes of this check are the repairs of
+// `have_own_slots`.
+fn is_a_slot_short(subset: [Int], bookings: [Int]) -> Bool {
+  bookings.any(slot => bookings.count(b => b == slot) - subset.count(b => b == slot) >= 2)
+}
+
+// Most bookings cost nothing, so countless explanations tie, even where none is free. By hand, the
+// caller would just leave the dearest booking of each slot out of it.
+fn mostly_free(edit rng: Rng) {
+  for kind in Kind.all {
+    for percent_dear in [0, 5, 25] {
+      slots = numbers_below(40 + rng.below(10))
+        .map(_ => List.filled(3 + rng.below(2), 0))
+        .map(slot => slot.map(_ => if rng.below(100) < percent_dear {
+          1 + rng.below(9)
+        } else {
+          0
+        }))
+
+      bookings = numbers_below(slots.size).flat_map(slot => List.filled(slots[slot].size, slot))
+      search = RankedSearch.new(bookings, kind, slots.flat_map(costs => copy costs))
+      job = "each {kind.name} of {bookings.size} bookings, with {percent_dear}% dear"
+      listed = take_in_time(job, search, 20, subset => match kind {
+        :clash => is_a_slot_short(subset, bookings)
+        :repair => have_own_slots(subset)
+      })
+
+      cheapest = slots.sum(costs => costs.sum() - (costs.max() else 0))
+      members = numbers_below(slots.size).flat_map(slot => List.filled(slots[slot].size - 1, slot))
+      confirm(job, Set.of(listed.map(found => found.positions)).size == 20)
+      confirm(job, listed.all(found => found.cost == cheapest and found.members == members))
+    }
+  }
+}
+
 fn main() {
   var rng = random.new(1)
   long_lists(edit rng)
   fixing_late(edit rng)
   few_but_large(edit rng)
+  mostly_free(edit rng)
 }

@@ -289,7 +289,10 @@ fn free_repairs() {
   for found in moves {
     kept = timetable.filter(booking => not found.members.has(booking))
     confirm("two rooms for free", fit_the_rooms(kept, 2))
-    confirm("two rooms for free", not found.members.any(moved => fit_the_rooms(kept + [moved], 2)))
+    confirm(
+      "two rooms for free",
+      not found.members.any(moved => fit_the_rooms([moved] + kept[..], 2)),
+    )
   }
 }
 
