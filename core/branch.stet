@@ -146,6 +146,9 @@ pub fn Branch.halves(self, element: Size) -> (Branch, Branch) {
 }
 
 // The lightest element of a set that's neither chosen nor barred.
+//
+// Of those that weigh nothing, it's the last. Shrinking finds the set that ends earliest, so that
+// one is seldom in an earlier set, and choosing it seldom makes an earlier choice needless.
 pub fn Branch.lightest_open(self, set: [Size], weights: [Weight]) -> Size? {
   proved require @fits(weights.size) and is_below(set, weights.size)
   claim match result {
@@ -154,7 +157,9 @@ pub fn Branch.lightest_open(self, set: [Size], weights: [Weight]) -> Size? {
   }
 
   roles = @roles(weights.size)
-  set.filter(element => roles[element] == :open).min_by(element => weights[element])
+  open = set.filter(element => roles[element] == :open)
+  if open.last_where(element => weights[element] == 0) is some(free) { return free }
+  open.min_by(element => weights[element])
 }
 
 pub fn Branch.is_sole_hit(self, element: Size, set: [Size]) -> Bool {

@@ -39,3 +39,6 @@ test "no hitting set in a branch is lighter than its bound" (
     else => expect lightest is not none
   }
 }
+
+expect Branch { barred: [0] }.lightest_open([0, 1, 2, 3], [1, 2, 2, 3]) == 1
+expect Branch { barred: [3] }.lightest_open([0, 1, 2, 3], [1, 0, 0, 0]) == 2

@@ -23,6 +23,14 @@ import ./walk { is_new }
 // What a cost of 1 weighs, which is one more than the number of requirements.
 type Scale = i128 where 1 <= it <= (1 << 48) + 1
 
+// How to choose among explanations that cost the same, when some requirements cost nothing.
+pub type Ties =
+  // Those with the fewest free members come first. That keeps the frontier from getting lost among
+  // huge proposals, but it may take exponentially long to show that there's none with fewer.
+  | smallest_first
+  // The frontier goes depth first, as the walk does, and takes whichever it comes to.
+  | depth_first
+
 pub type Climber {
   pub readonly goal: Goal,
   frontier: Frontier,
@@ -73,11 +81,11 @@ pub spec fn Climber.work_left(self) -> (Int, Int, Int, Int) {
 
 spec fn are_scaled(weights: [Weight], costs: [Cost]) -> Bool {
   weights.size == costs.size and every at, cost in costs {
-    weights[at] == if cost == 0 { 1 } else { cost * (costs.size + 1) }
+    if cost == 0 { weights[at] <= 1 } else { weights[at] == cost * (costs.size + 1) }
   }
 }
 
-pub fn Climber.new(take goal: Goal) -> Climber {
+pub fn Climber.new(take goal: Goal, ties: Ties) -> Climber {
   proved require goal.is_valid()
   claim result.goal == old goal and result.found().size == 0
   claim every check: Check {
@@ -85,7 +93,7 @@ pub fn Climber.new(take goal: Goal) -> Climber {
   }
 
   scale = Scale(goal.costs.size + 1)
-  weights = goal.costs.map(cost => weight_of(cost, scale))
+  weights = goal.costs.map(cost => weight_of(cost, scale, ties))
   limit = limit_of(goal.ceiling, scale)
   prove every set: List<Size> {
     if is_distinct(set) and is_below(set, goal.costs.size) {
@@ -99,10 +107,9 @@ pub fn Climber.new(take goal: Goal) -> Climber {
   Climber { goal, frontier: Frontier.new(weights, limit), shrink: none }
 }
 
-// If choosing a requirement were free, nothing would keep the frontier from getting lost among huge
-// proposals. So one that costs 0 weighs a little, though all of them weigh less than a cost of 1.
-fn weight_of(cost: Cost, scale: Scale) -> Weight {
-  if cost == 0 { 1 } else { cost * scale }
+// A requirement that costs 0 may weigh a little, though all of them weigh less than a cost of 1.
+fn weight_of(cost: Cost, scale: Scale, ties: Ties) -> Weight {
+  if cost == 0 and ties == :smallest_first { 1 } else { cost * scale }
 }
 
 // The most that a set within the ceiling can weigh. No set weighs too much for an i128.
@@ -225,7 +232,8 @@ pub fn Climber.answer(edit self, is_consistent: Bool) -> List<Size>? {
 
 // Shrinking keeps the earliest members that it can. A new set raises the bounds most if its members
 // are heavy, and are in few of the known sets. In their own order, each new set would be much like
-// the last, and some searches would need a hundred times as many.
+// the last, and some searches would need a hundred times as many. Those that weigh nothing go last,
+// and stay in their own order.
 fn Climber.best_first(self, positions: [Size]) -> List<Size> {
   proved require is_distinct(positions) and is_below(positions, @goal.costs.size)
   claim is_distinct(result) and have_same_members(result, positions)

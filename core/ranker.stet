@@ -15,7 +15,10 @@ import ./sets { have_same_members, is_ascending, is_below, is_subset, meets }
 import ./sorter { Sorter }
 import ./turns { Turns }
 
-// The sorter makes many checks, so it waits until the climber has had a few tenths of a second.
+// How much effort the first climber can spend without a find before the others get a turn. That's a
+// few milliseconds for the second climber, and a few tenths of a second for the sorter, which may
+// make far more checks.
+const second_climbers_wait = 1_000_000.0
 const sorters_wait = 50_000_000.0
 
 pub type Ranker {
@@ -115,7 +118,13 @@ fn start(goal: Goal) -> (List<Lister>, Turns) {
     }
   }
 
-  ([:climber(Climber.new(goal)), :sorter(Sorter.new(goal))], Turns.new([sorters_wait]))
+  var listers: List<Lister> = [
+    :climber(Climber.new(goal, :smallest_first)),
+    :sorter(Sorter.new(goal)),
+  ]
+  if not goal.costs.has(0) { return (listers, Turns.new([sorters_wait])) }
+  listers.push(:climber(Climber.new(goal, :depth_first)))
+  (listers, Turns.new([sorters_wait, second_climbers_wait]))
 }
 
 // Whether the next step is a check or a move, or there's none since the search is over.

@@ -284,7 +284,7 @@ fn free_repairs() {
 
   timetable = numbers_below(100)
   all_free = RankedSearch.new(timetable, :repair, List.filled(100, 0))
-  moves = run("two rooms for free", all_free, 4, 200_000, subset => fit_the_rooms(subset, 2))
+  moves = run("two rooms for free", all_free, 4, 120_000, subset => fit_the_rooms(subset, 2))
   confirm("two rooms for free", costs_of(moves) == [0, 0, 0, 0])
   for found in moves {
     kept = timetable.filter(booking => not found.members.has(booking))
