@@ -11,13 +11,11 @@ must not panic
 part ranked
 
 import ./core/explorer { Explorer }
-import ./core/frontier { Frontier }
 import ./core/goal { Cost, total_cost }
+import ./core/lister { moves_made }
 import ./core/meaning { Check, is_within, price }
 import ./core/ranker { Ranker }
 import ./core/sets { have_same_members, is_ascending, is_below, is_subset, meets }
-import ./core/sorter { Sorter }
-import ./core/walk { Walk }
 
 // Either `:clash` or `:repair`.
 pub type Kind = meaning.Kind
@@ -236,12 +234,7 @@ fn checked_positions(marks: [Int], size: Size) -> List<Size> fails Refusal {
 // The claims above are written in terms of these definitions, which are never compiled.
 
 // How many checks and moves this call has made so far.
-spec fn steps_taken() -> Int {
-  ask.calls.size
-    + Walk.advance.calls.size
-    + Frontier.advance.calls.size
-    + Sorter.take_cheapest.calls.size
-}
+spec fn steps_taken() -> Int { ask.calls.size + moves_made() }
 
 // Whether the search is nearer its end than it was. That can't happen forever.
 spec fn Search.is_further_than(self, before: Search<T>) -> Bool {

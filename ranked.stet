@@ -174,7 +174,17 @@ fn RankedSearch.step<T: Copy, E>(
   // Nothing changes until the check has answered, so its failure can't spoil the search.
   var answer: Bool? = none
   if @ranker.need() == :check {
-    answer = ask(members_at(@requirements, @ranker.question()), is_consistent)
+    subset = @ranker.question()
+    given = ask(members_at(@requirements, subset), is_consistent)
+    answer = given
+
+    // Each importer proves this function again for each of its checks, and this step makes it
+    // quick.
+    prove every check: Check {
+      if @ranker.agrees_with(check) and behaves_as(is_consistent, @requirements, check) {
+        given == check.allows(subset) and @ranker.is_right(given, check)
+      }
+    }
   }
 
   positions = try @ranker.step(answer)

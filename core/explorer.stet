@@ -131,13 +131,22 @@ pub fn Explorer.question(self) -> List<Size> {
   claim result.all(position => position < @size)
   claim every check: Check {
     if check.size == @size and have_same_members(check.fixed, @fixed) {
-      check.allows(result) == (check.explains(@favor, @subject()) == (@favor == :repair))
+      @is_right(check.allows(result), check)
     }
   }
 
+  proof the_subject_is_asked_about(self, @subject())
   positions = subset_to_check(@favor, @subject(), @fixed, @size)
   confirm_below(positions, @size)
   positions
+}
+
+// Whether this is what the check says to the question.
+pub spec fn Explorer.is_right(self, is_consistent: Bool, check: Check) -> Bool {
+  (is_consistent == (@favor == :repair)) == match @shrink {
+    some(shrink) => check.explains(@favor, shrink.trial())
+    none => not check.explains(@favor.other(), @walk.proposal())
+  }
 }
 
 // The set that may be an explanation of the favored kind.
@@ -172,10 +181,12 @@ pub fn Explorer.answer(edit self, is_consistent: Bool) -> Finding? {
   }
 
   claim every check: Check {
-    if (old self).agrees_with(check) and is_consistent == check.allows((old self).question()) {
+    if (old self).agrees_with(check) and (old self).is_right(is_consistent, check) {
       @agrees_with(check)
     }
   }
+
+  proof the_subject_is_asked_about(self, @subject())
 
   // Whether the question's subject is an explanation of the favored kind, though maybe not minimal.
   explains = is_consistent == (@favor == :repair)

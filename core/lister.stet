@@ -2,10 +2,12 @@
 
 import ./climber { Climber, what_is_climbed }
 import ./explorer { Need }
+import ./frontier { Frontier }
 import ./goal { Goal }
 import ./meaning { Check }
 import ./sets { is_ascending, is_below, is_subset }
 import ./sorter { Sorter, what_is_sorted }
+import ./walk { Walk }
 
 pub type Lister = climber(Climber) | sorter(Sorter)
 
@@ -44,6 +46,7 @@ pub fn Lister.question(self) -> List<Size> {
 // of the explanation that it finds, if any.
 pub fn Lister.step(edit self, answer: Bool?) -> List<Size>? {
   require @need() == if answer is none { :work } else { :check }
+  claim moves_made() == Int(answer is none)
   claim @goal() == (old self).goal() and @work_left() < (old self).work_left()
   claim match result {
     some(positions) => @found() == (old self).found() + [positions] and @goal().admits(positions)
@@ -122,4 +125,9 @@ pub spec fn Lister.work_left(self) -> (Int, Int, Int, Int) {
     :climber(climber) => climber.work_left()
     :sorter(sorter) => sorter.work_left()
   }
+}
+
+// How many moves this call has made so far.
+pub spec fn moves_made() -> Int {
+  Walk.advance.calls.size + Frontier.advance.calls.size + Sorter.take_cheapest.calls.size
 }

@@ -8,7 +8,7 @@ import ./climber { Climber }
 import ./explorer { Need }
 import ./goal { Cost, Goal, total_cost }
 import ./history { History }
-import ./lister { Lister, what_is_found }
+import ./lister { Lister, moves_made, what_is_found }
 import ./meaning { Check, Kind, fixing_filters_repairs, is_within, price }
 import ./questions { confirm_below }
 import ./sets { have_same_members, is_ascending, is_below, is_subset, meets }
@@ -52,6 +52,7 @@ spec fn Ranker.goal(self) -> Goal {
 
 // Whether all that it has concluded is true of this check.
 pub spec fn Ranker.agrees_with(self, check: Check) -> Bool {
+  opaque
   @goal().matches(check)
     and (every lister in @listers { lister.agrees_with(check) })
     and (every set in @shown { meets(set, @fixed) or check.explains_minimally(@kind, set) })
@@ -63,13 +64,19 @@ pub spec fn Ranker.agrees_with(self, check: Check) -> Bool {
 }
 
 spec fn are_behind(sets: [List<Size>], history: History, costs: [Cost]) -> Bool {
-  every set in sets {
-    is_ascending(set) and not history.lets_through(set, price(set, costs))
-  }
+  every set in sets { is_behind(set, history, costs) }
+}
+
+spec fn is_behind(set: List<Size>, history: History, costs: [Cost]) -> Bool {
+  set.size <= Size.max_items()
+    and is_ascending(set)
+    and not history.lets_through(set, price(set, costs))
 }
 
 // This falls with every step, so the search can only take so many.
 pub spec fn Ranker.work_left(self) -> (Int, Int, Int, Int) {
+  opaque
+
   claim result.0 >= 0 and result.1 >= 0 and result.2 >= 0 and result.3 >= 0
 
   (
@@ -136,7 +143,9 @@ pub fn Ranker.question(self) -> List<Size> {
   claim is_ascending(result) and is_subset(@fixed, result)
   claim result.all(position => position < @costs.size)
   claim every check: Check {
-    if @agrees_with(check) { @is_right(check.allows(result), check) }
+    if @agrees_with(check) {
+      is_subset(check.fixed, result) and @is_right(check.allows(result), check)
+    }
   }
 
   positions = @listers[@turns.current].question()
@@ -146,6 +155,7 @@ pub fn Ranker.question(self) -> List<Size> {
 
 // Whether this is what the check says to the question.
 pub spec fn Ranker.is_right(self, is_consistent: Bool, check: Check) -> Bool {
+  opaque
   @listers[@turns.current].is_right(is_consistent, check)
 }
 
@@ -153,6 +163,9 @@ pub spec fn Ranker.is_right(self, is_consistent: Bool, check: Check) -> Bool {
 // of the explanation to show, if any, in ascending order.
 pub fn Ranker.step(edit self, answer: Bool?) -> List<Size>? {
   require @need() == if answer is none { :work } else { :check }
+  claim moves_made() == Int(answer is none)
+  claim @kind == old @kind and @costs == old @costs
+  claim @ceiling == old @ceiling and @fixed == old @fixed
   claim @work_left() < (old self).work_left()
   claim if result is some(positions) { positions.all(position => position < @costs.size) }
   claim match result {
@@ -191,7 +204,13 @@ pub fn Ranker.step(edit self, answer: Bool?) -> List<Size>? {
   }
 
   confirm_below(positions, @costs.size)
-  if not @history.add(positions, total_cost(positions, @costs)) { return none }
+  is_unshown = @history.add(positions, total_cost(positions, @costs))
+  prove every set: List<Size> {
+    if is_behind(set, old @history, @costs) { is_behind(set, @history, @costs) }
+  }
+
+  prove is_behind(positions, @history, @costs)
+  if not is_unshown { return none }
   @shown = proof_only(@shown + [positions])
   positions
 }
@@ -225,5 +244,15 @@ pub fn Ranker.restart(edit self, take fixed: List<Size>) {
     }
   } by {
     fixing_filters_repairs(check, stricter, set)
+  }
+
+  prove every check: Check, stricter: Check {
+    if (old self).agrees_with(check) and stricter.extends(check) and stricter.fixed == @fixed {
+      @goal().matches(stricter)
+        and (every lister in @listers { lister.agrees_with(stricter) })
+        and every set in @shown {
+          meets(set, @fixed) or stricter.explains_minimally(:repair, set)
+        }
+    }
   }
 }

@@ -113,14 +113,16 @@ pub fn Sorter.question(self) -> List<Size> {
   claim is_ascending(result)
     and is_subset(@goal.fixed, result)
     and is_below(result, @goal.costs.size)
-  claim every check: Check { @is_right(check.allows(result), check) }
+  claim every check: Check {
+    if @agrees_with(check) { @is_right(check.allows(result), check) }
+  }
 
   @explorer.question()
 }
 
 // Whether this is what the check says to the question.
 pub spec fn Sorter.is_right(self, is_consistent: Bool, check: Check) -> Bool {
-  is_consistent == check.allows(@explorer.question())
+  @explorer.is_right(is_consistent, check)
 }
 
 // Takes the answer to `question()`.

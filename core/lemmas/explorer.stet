@@ -73,3 +73,22 @@ proof fn one_is_inside(explorer: Explorer, check: Check, kind: Kind, set: List<S
     prove not is_new(set, walk.family(), walk.accepted)
   }
 }
+
+// Unless something is being shrunk, the subject explains just when the proposal doesn't.
+proof fn the_subject_is_asked_about(explorer: Explorer, subject: [Size]) {
+  require is_below(subject, explorer.size)
+  require explorer.shrink is not none or every x in 0..explorer.size {
+    explorer.fixed.has(x) or subject.has(x) != explorer.walk.proposal().has(x)
+  }
+
+  claim every check: Check {
+    if explorer.shrink is none
+        and check.size == explorer.size
+        and have_same_members(check.fixed, explorer.fixed) {
+      check.explains(explorer.favor, subject)
+        != check.explains(explorer.favor.other(), explorer.walk.proposal())
+    }
+  } by {
+    kinds_are_dual(check, explorer.favor, subject, explorer.walk.proposal())
+  }
+}
