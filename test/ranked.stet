@@ -269,6 +269,10 @@ fn a_network() {
   for at, count in [14, 24, 22, 20, 18, 16, 14, 12, 10, 8, 6, 5] { expected.grow_by(count, 2 + at) }
 
   confirm("a network", costs_of(repairs) == expected)
+
+  search = RankedSearch.new(links, :clash)
+  paths = run("paths in a network", search, 9999, 3_500_000, keep_the_corners_apart)
+  confirm("paths in a network", paths.size == 4096 and costs_of(paths).is_sorted())
 }
 
 fn free_repairs() {
