@@ -16,7 +16,7 @@ import ./sorter { Sorter }
 import ./turns { Turns }
 
 // How much effort the first climber can spend without a find before the others get a turn. That's a
-// few milliseconds for the second climber, and a few tenths of a second for the sorter, which may
+// few milliseconds for the second climber, and a few tenths of a second for the sorters, which may
 // make far more checks.
 const second_climbers_wait = 1_000_000.0
 const sorters_wait = 50_000_000.0
@@ -127,11 +127,12 @@ fn start(goal: Goal) -> (List<Lister>, Turns) {
 
   var listers: List<Lister> = [
     :climber(Climber.new(goal, :smallest_first)),
-    :sorter(Sorter.new(goal)),
+    :sorter(Sorter.new(goal, favor: goal.kind)),
+    :sorter(Sorter.new(goal, favor: goal.kind.other())),
   ]
-  if not goal.costs.has(0) { return (listers, Turns.new([sorters_wait])) }
+  if not goal.costs.has(0) { return (listers, Turns.new([sorters_wait, sorters_wait])) }
   listers.push(:climber(Climber.new(goal, :depth_first)))
-  (listers, Turns.new([sorters_wait, second_climbers_wait]))
+  (listers, Turns.new([sorters_wait, sorters_wait, second_climbers_wait]))
 }
 
 // Whether the next step is a check or a move, or there's none since the search is over.

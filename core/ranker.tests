@@ -47,14 +47,17 @@ fn Run.fix(edit self, mark: Size) {
 }
 
 test "any lister can take over from any other after any step, for every monotone check on four" {
+  set_time_limit(120s)
   kind = each(Kind.all)
   costs: List<Int> = each([1, 1, 1, 1], [0, 0, 0, 0], [2, 0, 1, 1])
   ceiling: Int? = each(none, 1)
   for answers in monotone_tables(4) {
-    for first in 0..3 {
-      var run = Run.new(kind, costs, ceiling, answers)
+    start = Run.new(kind, costs, ceiling, answers)
+    for first in 0..start.ranker.listers.size {
+      var run = copy start
       while not run.is_finished() {
-        for second in 0..3 {
+        for second in 0..start.ranker.listers.size {
+          if second == first { continue }
           var other = copy run
           while not other.is_finished() { other.step(second) }
         }
@@ -67,8 +70,9 @@ test "any lister can take over from any other after any step, for every monotone
 
 type Member = Int where 0 <= it < 9
 type Few = Int where 0 <= it <= 2
+type Turn = Int where 0 <= it < 4
 type Steps = Int where 0 <= it <= 60
-type Action = steps(Few, Steps) | fix(Member)
+type Action = steps(Turn, Steps) | fix(Member)
 
 test "they can take any turns, with more fixed along the way" (
   triples: List<(Member, Member, Member)>,
@@ -88,6 +92,6 @@ test "they can take any turns, with more fixed along the way" (
   }
 
   while not run.is_finished() {
-    for lister in 0..3 { run.step(lister) }
+    for lister in 0..4 { run.step(lister) }
   }
 }

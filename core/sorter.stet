@@ -1,13 +1,13 @@
 // Finds the explanations of one kind, cheapest first, by running an unranked search to its end and
 // sorting them. Those that cost nothing needn't wait for that.
 //
-// To know that nothing is left, a search has to rule out every explanation of the other kind. The
-// climber shrinks and stores each of those, but here each takes one check, and is forgotten. So
-// this is far quicker if they're many, and those that are asked for are few.
+// To know that nothing is left, a search has to come to every explanation of both kinds. Here each
+// one of the kind that isn't favored takes just one check, and there are no branches to keep. So
+// this is far quicker than the climber if the favored kind are few.
 
 import ./explorer { Explorer, Need, nothing_is_missed, what_is_listed }
 import ./goal { Goal, total_cost }
-import ./meaning { Check, is_within, price }
+import ./meaning { Check, Kind, is_within, price }
 import ./sets { is_ascending, is_below, is_subset }
 
 pub type Sorter {
@@ -20,7 +20,7 @@ pub type Sorter {
   taken: ProofOnly<List<List<Size>>>,
 } where explorer.size == goal.costs.size
   claim @goal.is_valid() and is_heap(@waiting.items(), is_cheaper)
-  claim @explorer.favor == @goal.kind and @explorer.fixed == @goal.fixed
+  claim @explorer.fixed == @goal.fixed
   claim every entry in @waiting.items() {
     @explorer.listed(@goal.kind).has(entry.positions)
       and @goal.admits(entry.positions)
@@ -56,14 +56,14 @@ pub spec fn Sorter.work_left(self) -> (Int, Int, Int, Int) {
   (left.0, left.1, left.2, 2 * left.3 + @waiting.size)
 }
 
-pub fn Sorter.new(take goal: Goal) -> Sorter {
+pub fn Sorter.new(take goal: Goal, favor: Kind) -> Sorter {
   proved require goal.is_valid()
   claim result.goal == old goal and result.found().size == 0
   claim every check: Check {
     if result.goal.matches(check) { result.agrees_with(check) }
   }
 
-  explorer = Explorer.new(goal.costs.size, goal.kind, goal.fixed)
+  explorer = Explorer.new(goal.costs.size, favor, goal.fixed)
   Sorter { goal, explorer, waiting: Heap(), taken: proof_only([]) }
 }
 
@@ -136,8 +136,8 @@ pub fn Sorter.answer(edit self, is_consistent: Bool) {
   }
 
   found = @explorer.answer(is_consistent) else return
+  if found.kind == @explorer.favor { @stored += F64(found.positions.size) }
   if found.kind != @goal.kind { return }
-  @stored += F64(found.positions.size)
   cost = total_cost(found.positions, @goal.costs)
   if @goal.ceiling is some(most) and cost > most { return }
   @waiting.push(Entry { cost, positions: found.positions }, is_cheaper)

@@ -5,9 +5,12 @@ fn listed(
   costs: List<Int>,
   ceiling: i128? = none,
   max_steps: Size = 999,
+  favor: Kind = :clash,
 ) -> List<List<Size>> {
-  var sorter =
-    Sorter.new(Goal { kind: :clash, costs: costs.map(c => goal.Cost(c)), ceiling, fixed: [] })
+  var sorter = Sorter.new(
+    Goal { kind: :clash, costs: costs.map(c => goal.Cost(c)), ceiling, fixed: [] },
+    favor,
+  )
   var found = List<List<Size>>()
   for _ in 0..max_steps {
     match sorter.need() {
@@ -25,10 +28,13 @@ fn listed(
 
 const path: List<List<Size>> = [[0, 1], [1, 2], [2, 3]]
 
-expect listed(path, [5, 2, 1, 3]) == [[1, 2], [2, 3], [0, 1]]
-expect listed(path, [5, 2, 1, 3], ceiling: 4) == [[1, 2], [2, 3]]
-expect listed([], [1, 1]) == []
-expect listed([[]], [1, 1]) == [[]]
+test "it lists those within the ceiling, cheapest first, whichever kind it favors" {
+  favor = each(Kind.all)
+  expect listed(path, [5, 2, 1, 3], favor: favor) == [[1, 2], [2, 3], [0, 1]]
+  expect listed(path, [5, 2, 1, 3], ceiling: 4, favor: favor) == [[1, 2], [2, 3]]
+  expect listed([], [1, 1], favor: favor) == []
+  expect listed([[]], [1, 1], favor: favor) == [[]]
+}
 
 test "only what's free comes before the end of the unranked search" {
   expect listed(path, [0, 0, 1, 1], max_steps: 7) == [[0, 1]]
