@@ -338,8 +338,8 @@ fn few_checks() {
 
 fn has_no_bad_row(rows: [Int]) -> Bool { rows.all(row => row % 100 != 0) }
 
-fn a_long_list() {
-  rows = numbers_below(50_000)
+pub fn a_long_list(size: Size, cost: Int, max_time: Duration) {
+  rows = numbers_below(size)
   var ranked = RankedSearch.new(rows, :repair, rows.map(row => 1 + row % 7))
   var unranked = Search.new(rows), ranked_time = 0s, unranked_time = 0s
   var repairs = List<RankedExplanation<Int>>()
@@ -357,9 +357,9 @@ fn a_long_list() {
   }
 
   Console.print("a long list: {ranked_time} ranked, {unranked_time} unranked")
-  confirm("a long list", costs_of(repairs) == [1997])
+  confirm("a long list", costs_of(repairs) == [cost])
   confirm("a long list", repairs[0].members == rows.filter(row => row % 100 == 0))
-  if ranked_time > min(unranked_time * 3, 10s) { fail TooSlow { search: "a long list" } }
+  if ranked_time > min(unranked_time * 3, max_time) { fail TooSlow { search: "a long list" } }
 }
 
 fn main() {
@@ -375,5 +375,5 @@ fn main() {
   free_repairs()
   two_versions()
   a_network()
-  a_long_list()
+  a_long_list(50_000, 1997, 10s)
 }
