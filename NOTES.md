@@ -22,7 +22,8 @@ They hold in either search, with any costs, ceiling and fixed requirements. "Hol
 
 ## Other rules
 - The same input and check always give the same order.
-- `Search.new` lists in a depth-first order that callers rely on, so a change has to keep that order and the subsets that are checked. The same goes for the order and the checks of a ranked search in which nothing is fixed later.
+- `Search.new` lists in a depth-first order that callers rely on, so a change has to keep that order and the subsets that are checked.
+- A ranked search's checks, and its order among equal costs, may change from one version to the next. The ones that README.md times at under a second have to stay under a second, and within the limits on checks in test/ranked.stet.
 - Requirements are marked as fixed by position. The marks can be in any order, and marking one twice is the same as marking it once.
 - A ranked search for clashes refuses every request to fix more, even one with no positions. A search that has finished refuses just what any other would.
 - After more is fixed, repairs of equal cost may come in another order than in a search that had it fixed from the start.

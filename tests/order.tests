@@ -38,8 +38,7 @@ test "so does one with hundreds of explanations" {
   expect fingerprint(transcript(12, :repair, fits)) == 5550417586915231015
 }
 
-// The same for a ranked search in which nothing is fixed later. These were recorded before anything
-// could be.
+// A ranked search's order may change from one version to the next, but never from run to run.
 fn ranked_transcript(take search: RankedSearch<Int>, is_consistent: fn([Int]) -> Bool) -> Text {
   var events = List<Text>()
   loop {
