@@ -1,7 +1,8 @@
 // Runs large ranked searches, and compares what they list with the known answers. Each is limited
 // to about three times the steps that it needs, so a search that loses its way fails on any
 // machine.
-import conflicts { Kind, RankedExplanation, RankedSearch, Search }
+import conflicts { Kind, RankedExplanation, RankedSearch }
+import ./jobs/rows { a_long_list }
 
 data WrongAnswer { search: Text }
 data TooSlow { search: Text }
@@ -334,32 +335,6 @@ fn few_checks() {
   limit_checks("66 slots", pairs, 199, 2 * 47_035, subset => have_own_slots(subset, 3))
   crowded = RankedSearch.new(numbers_below(45), :repair)
   limit_checks("15 slots", crowded, 1, 2 * 505, subset => have_own_slots(subset, 3))
-}
-
-fn has_no_bad_row(rows: [Int]) -> Bool { rows.all(row => row % 100 != 0) }
-
-pub fn a_long_list(size: Size, cost: Int, max_time: Duration) {
-  rows = numbers_below(size)
-  var ranked = RankedSearch.new(rows, :repair, rows.map(row => 1 + row % 7))
-  var unranked = Search.new(rows), ranked_time = 0s, unranked_time = 0s
-  var repairs = List<RankedExplanation<Int>>()
-
-  // They take turns, so that a busy machine slows both alike.
-  loop {
-    start = Clock.monotonic()
-    progress = ranked.next_within(1, has_no_bad_row)
-    middle = Clock.monotonic()
-    other = unranked.next_within(1, has_no_bad_row)
-    ranked_time += middle - start
-    unranked_time += Clock.monotonic() - middle
-    if progress is :found(found) { repairs.push(found) }
-    if progress is :finished and other is :finished { break }
-  }
-
-  Console.print("a long list: {ranked_time} ranked, {unranked_time} unranked")
-  confirm("a long list", costs_of(repairs) == [cost])
-  confirm("a long list", repairs[0].members == rows.filter(row => row % 100 == 0))
-  if ranked_time > min(unranked_time * 3, max_time) { fail TooSlow { search: "a long list" } }
 }
 
 fn main() {
