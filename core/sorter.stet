@@ -101,7 +101,7 @@ pub fn Sorter.work(edit self) -> List<Size>? {
 
 // This is public so that the claims can count it as a move.
 pub fn Sorter.take_cheapest(edit self) -> List<Size> {
-  proved require @has_the_cheapest()
+  require @has_the_cheapest()
 
   entry = @waiting.pop(is_cheaper) else never
   @taken = proof_only(@taken + [entry.positions])

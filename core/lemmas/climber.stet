@@ -40,8 +40,13 @@ proof fn proposal_is_minimal(check: Check, kind: Kind, frontier: Frontier, propo
 
   what_is_proposed(frontier)
   prove every member in proposal { not check.explains(kind, minus(proposal, member)) } by {
-    if frontier.family.first_where(set => not meets(minus(proposal, member), set)) is some(set) {
-      opposite_kinds_meet(check, kind, minus(proposal, member), set)
+    smaller = minus(proposal, member)
+
+    // Without these two steps the search is so long that it can fail in an importer's project.
+    prove is_subset(smaller, minus(frontier.proposed(), member)) and is_below(smaller, check.size)
+    prove any set in frontier.family { not meets(smaller, set) }
+    if frontier.family.first_where(set => not meets(smaller, set)) is some(set) {
+      opposite_kinds_meet(check, kind, smaller, set)
     }
   }
 }
