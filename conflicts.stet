@@ -222,7 +222,6 @@ fn checked_positions(marks: [Int], size: Size) -> List<Size> fails Refusal {
 
   var positions = List<Size>()
   for position in 0..size {
-    invariant every x in positions { x < position and is_marked[x] }
     invariant every x in 0..position { positions.has(x) == is_marked[x] }
 
     if is_marked[position] { positions.push(position) }

@@ -79,17 +79,24 @@ pub fn rank(check: Check, request: Request, calls: [RankedCall]) -> Ranking {
   var current = copy check
   var ranking = Ranking {}
   for call in calls {
+    // The search has concluded nothing false, even with what has been fixed since.
     invariant is_searching(search, current, request)
     invariant current.extends(check) and (request.kind == :repair or current == check)
     invariant is_subset(current.fixed, check.fixed + ranking.marks)
     invariant search.is_finished() or is_subset(ranking.marks, current.fixed)
     invariant ranking.sets == search.ranker.listed() and has_no_repeats(ranking.sets)
+
+    // Each explanation so far came with a cost,
     invariant ranking.costs.size == ranking.sets.size
+
+    // and both were right.
     invariant every at, set in ranking.sets {
       request.wants(check, set) and ranking.costs[at] == request.cost_of(set)
     }
 
     invariant if ranking.is_finished { search.is_finished() }
+
+    // No call has done either harm yet.
     invariant not ranking.has_reopened and not ranking.has_dropped_a_mark
 
     match call {

@@ -142,7 +142,6 @@ pub fn Frontier.reject(edit self, take missed: List<Size>) {
 
   branch = @queue.take_first()
   if branch.lightest_open(missed, @weights) is some(element) { split(edit @queue, branch, element) }
-  prove every each in @queue.branches() { is_sound(each, @family, @weights, @limit) }
   prove every each in @queue.branches() {
     is_sound(each, @family + [missed], @weights, @limit)
   } by {

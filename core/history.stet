@@ -38,7 +38,10 @@ pub fn History.add(edit self, set: List<Size>, cost: i128) -> Bool {
   prove every other: List<Size> {
     if is_ascending(other) and packed(other) == packed(set) { other == set }
   } by {
+    // The same bytes unpack to this set,
     packing_loses_nothing(set)
+
+    // and to the other.
     packing_loses_nothing(other)
   }
 

@@ -18,7 +18,6 @@ pub fn subset_to_check(kind: Kind, take set: List<Size>, fixed: [Size], size: Si
   positions = match kind {
     :clash => {
       set.extend(fixed)
-      prove is_distinct(set)
       in_order(set, size)
     }
     :repair => all_but(set, [], size)
@@ -30,12 +29,7 @@ pub fn subset_to_check(kind: Kind, take set: List<Size>, fixed: [Size], size: Si
       check.allows(positions) == (check.explains(kind, old set) == (kind == :repair))
     }
   } by {
-    if kind == :repair {
-      kinds_are_dual(check, :repair, old set, positions)
-    } else {
-      subsets_are_allowed(check, positions, old set)
-      subsets_are_allowed(check, old set, positions)
-    }
+    if kind == :repair { kinds_are_dual(check, :repair, old set, positions) }
   }
 
   positions
@@ -55,7 +49,6 @@ fn in_order(take positions: List<Size>, size: Size) -> List<Size> {
   // Each position is written, and then kept or not, since an `if` here is hard to predict.
   var count: Size = 0
   for position, is_kept in is_member {
-    invariant positions.size >= size and count <= position
     invariant is_ascending(positions[..count])
     invariant every x in positions[..count] { x < position and is_member[x] }
     invariant every x in 0..position { not is_member[x] or positions[..count].has(x) }

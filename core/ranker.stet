@@ -246,14 +246,4 @@ pub fn Ranker.restart(edit self, take fixed: List<Size>) {
   } by {
     fixing_filters_repairs(check, stricter, set)
   }
-
-  prove every check: Check, stricter: Check {
-    if (old self).agrees_with(check) and stricter.extends(check) and stricter.fixed == @fixed {
-      @goal().matches(stricter)
-        and (every lister in @listers { lister.agrees_with(stricter) })
-        and every set in @shown {
-          meets(set, @fixed) or stricter.explains_minimally(:repair, set)
-        }
-    }
-  }
 }

@@ -106,7 +106,7 @@ proof fn the_frontier_owes_it(
 
   // and the frontier has accepted none that's heavier.
   prove every earlier in frontier.accepted { price(earlier, costs) <= price(set, costs) } by {
+    // What weighs no more costs no more.
     weight_follows_cost(earlier, frontier.weights, costs)
-    prove weigh(earlier, frontier.weights) <= weigh(set, frontier.weights)
   }
 }
