@@ -2,13 +2,15 @@
 // to about three times the steps that it needs, so a search that loses its way fails on any
 // machine.
 import conflicts { Kind, RankedExplanation, RankedSearch }
+import random
 import ./jobs/rows { a_long_list }
 
 data WrongAnswer { search: Text }
 data TooSlow { search: Text }
 data TooManyChecks { search: Text }
+data Unavailable {}
 
-// Lists `count` explanations, or all that there are if that's fewer.
+// Lists `count` explanations, or all that there are if that's fewer. No step may take a second.
 fn run(
   name: Str,
   take search: RankedSearch<Int>,
@@ -31,6 +33,7 @@ fn carry_on(
   start = Clock.monotonic()
   var listed = List<RankedExplanation<Int>>(), steps = 0
   while listed.size < count {
+    called = Clock.monotonic()
     match search.next_within(1, is_consistent) {
       :found(found) => listed.push(found)
       :paused => {}
@@ -38,7 +41,10 @@ fn carry_on(
     }
 
     steps += 1
-    if steps > max_steps or Clock.monotonic() - start > max_time { fail TooSlow { search: name } }
+    now = Clock.monotonic()
+    if steps > max_steps or now - start > max_time or now - called > 1s {
+      fail TooSlow { search: name }
+    }
   }
 
   took = Clock.monotonic() - start
@@ -337,6 +343,57 @@ fn few_checks() {
   limit_checks("15 slots", crowded, 1, 2 * 505, subset => have_own_slots(subset, 3))
 }
 
+// Lists up to `count` explanations twice. The second time has small budgets and a check that often
+// fails, and keeps going over to a copy. It has to make the same checks and show the same things.
+fn interrupt(
+  name: Str,
+  take search: RankedSearch<Int>,
+  count: Size,
+  is_consistent: fn([Int]) -> Bool,
+) {
+  var asked = List<List<Int>>()
+  expected = run(name, search, count, 1_000_000, subset => {
+    asked.push(copy subset)
+    is_consistent(subset)
+  })
+
+  var rng = random.new(1), listed = List<RankedExplanation<Int>>(), answered = 0
+  while listed.size < count {
+    if rng.below(1000) == 0 {
+      kept = copy search
+      _ = search.next_within(100, is_consistent)
+      search = kept
+    }
+
+    progress = search.next_within(rng.below(10), subset => {
+      confirm(name, asked.get(answered) is some(next) and next == subset)
+      if rng.below(3) == 0 { fail Unavailable {} }
+      answered += 1
+      is_consistent(subset)
+    }) catch Unavailable(_) {
+      :paused
+    }
+
+    match progress {
+      :found(found) => listed.push(found)
+      :paused => {}
+      :finished => break
+    }
+  }
+
+  confirm(name, listed == expected and answered == asked.size)
+}
+
+// The searches in tests/ are too small for any lister but the first to get a turn. A sorter ends
+// the first of these, and the second climber finds the free repairs.
+fn interruptions() {
+  interrupt("interrupted pins", RankedSearch.new(numbers_below(60), :repair), 9, want_one_version)
+  bookings = numbers_below(198)
+  costs = bookings.map(booking => if booking % 10 == 0 { 5 } else { 0 })
+  search = RankedSearch.new(bookings, :repair, costs, ceiling: 0)
+  interrupt("interrupted free repairs", search, 50, subset => have_own_slots(subset, 3))
+}
+
 fn main() {
   timetable()
   slots()
@@ -350,5 +407,6 @@ fn main() {
   free_repairs()
   two_versions()
   a_network()
+  interruptions()
   a_long_list(50_000, 1997, 10s)
 }
