@@ -11,8 +11,8 @@ They hold in either search, with any costs, ceiling and fixed requirements. "Hol
 3. When the search says that it has finished, I've been shown every minimal clash and every minimal repair that I asked for. In a ranked search, that's every one of its kind within my ceiling, and none above it. Fixing a requirement never makes me miss a repair that keeps all the fixed ones and is within my ceiling.
 4. I'm never shown the same explanation twice.
 5. Every repair touches every clash.
-6. I can stop at any point and carry on later, even after my check has failed, and nothing is lost or repeated.
-7. A call with a budget takes no more steps than I allowed, and pauses only when they've run out. Any budget above 0 gets me to the end.
+6. I can stop at any point and carry on later, even with a copy or after my check has failed, and nothing is lost or repeated.
+7. A call with a budget comes back promptly, takes no more steps than I allowed, and pauses only when they've run out. Any budget above 0 gets me to the end.
 8. A search that has finished stays finished, even if I fix more, and calls my check no more.
 9. No call panics, unless my check does.
 10. When a ranked search shows me an explanation, no cheaper one of that kind is still unshown, apart from repairs that drop something I've fixed.

@@ -124,20 +124,20 @@ There can be exponentially many explanations, and even the next may be slow. So 
 - Among n requirements, an explanation of the favored kind takes at most log2(n) + 2 checks for each of its members, and 4 more, with log2(n) rounded up. One of the other kind takes one check.
 - A budget limits steps, and not time. A move tries one branch of the search, which takes longer the more explanations are stored.
 - The search stores each explanation of the favored kind, and none of the other. It slows down as those pile up, so its time can grow with the square of their number, or faster. With a trivial check, listing 92,378 explanations of 18 requirements takes under a second, but if any two of 400 requirements clash, their 80,200 take about four seconds.
-- The order is depth first, and not smallest first. The favored kind tends to come early, but some of it can come after exponentially many of the other. With three bookings in each of 10 slots, the last of the 30 clashes comes after 19,683 repairs. So until a search finishes, a requirement that you haven't seen in a clash may still be in one. To be sure of the small clashes, use a ranked search with a ceiling. Whether that's quick depends on how small they are. Among 40 slots that each have one booking too many, all the clashes of four take 0.2 s, those of five take about 7 s, and those of six are out of reach.
+- The order is depth first, and not smallest first. The favored kind tends to come early, but some of it can come after exponentially many of the other. With three bookings in each of 10 slots, the last of the 30 clashes comes after 19,683 repairs. So until a search finishes, a requirement that you haven't seen in a clash may still be in one. To be sure of the small clashes, use a ranked search with a ceiling. Whether that's quick depends on how small they are. Among 40 slots that each have one booking too many, all the clashes of four take 0.2 s, those of five take about 9 s, and those of six are out of reach.
 
 **A `RankedSearch`** has to rule out everything cheaper before it shows an explanation, so even its first can take exponential time. To list everything in any order, a `Search` is faster.
 - It searches best first, and along the way it finds and stores explanations of the other kind, which it doesn't show. Each of those takes up to about log2(n) + 2 checks for each of its members.
 - When that's slow to find anything, other searches take turns with it, and you get each explanation from whichever comes to it first. After a few tenths of a second, it also runs a `Search` with each favor, and sorts what they list. So it finishes in seconds if a `Search` would in a fraction of a second, from a few tens of thousands of checks. If some costs are 0, it soon tries those depth first too. The turns go by a count of the work, and not by the clock.
-- It has no limit on checks for each explanation, and may check a subset more than once. A search that's stuck goes on checking, some tens of thousands of times a second if your check is quick.
+- It has no limit on checks for each explanation, and may check a subset more than once. A search that's stuck goes on checking, some tens of thousands of times a second if your check is quick. So the first repair of the 20 slots below takes about 170,000 checks, where that of 15 takes 500.
 - A move looks at one branch of a search, or takes the next of what's sorted. It takes time in proportion to the number of requirements and the total size of what's stored.
 - It keeps the branches that it hasn't finished with, so its memory can grow with every move. A hard search grew by about 50 MB a second. Use `next_within` to put a limit on that, and a ceiling if you know one. It also keeps the explanations that tie with the latest, in about a byte for each member and for each 255 requirements. 200,000 tied repairs of 100 members took about 30 MB.
 - For a timetable of 100 bookings with nearly 29 billion repairs, the four cheapest take about 1,000 checks and 5 ms. Its 69 clashes of four bookings take about 9,000 checks and 0.2 s. With three bookings in each of 66 slots, all 198 clashing pairs take about 70,000 checks and 0.4 s, and if nine in ten cost nothing, four free repairs take 0.2 s. A network's 169 repairs take about 30,000 checks and 1 s. If 500 of 50,000 rows fail by themselves, their repair takes about 1 s.
 - A `fix` that adds a requirement starts the work again, so it then makes just the checks that a new search with the same marks would, in about the same time. It never goes through the repairs that are ruled out. It does find and check again those that you've seen and that still stand, and passes over them, which can take as long as listing them did. In the timetable above, fixing all twenty bookings of the cheapest repair rules out over 13 billion, and the next four take about 3 ms. `fix` itself takes time in proportion to the number of requirements and what's stored, so give it many positions at once if you can.
 - It's slowest where the cheapest explanation is large and many others come close. These are hard:
   - With three bookings in each slot, the first repair takes 0.2 s for 15 slots and 10 s for 20, and is out of reach for 66. Crowded timetables of 100 to 200 bookings can be too hard as well.
-  - The cheapest repair of 18 bookings at one hour in nine rooms takes minutes.
-  - So does that of a chain of 200 bookings, each overlapping the next, if their costs are uneven. It takes gigabytes too.
+  - The cheapest repair of 18 bookings at one hour in nine rooms takes over a minute.
+  - That of a chain of 200 bookings, each overlapping the next, can take minutes and gigabytes if their costs are uneven.
   - Among 40 slots of six bookings in five rooms, the first clash comes at once, but the rest are out of reach, even with a ceiling of six.
 - It doesn't notice when groups of requirements are independent, as a timetable's days may be. If yours are, search each group by itself: the groups' cheapest repairs add up to the cheapest of all.
 
@@ -189,4 +189,4 @@ There can be exponentially many explanations, and even the next may be slow. So 
 - Which `Refusal` you get.
 - That your own program can say `must not panic` too, and prove it. slow/importer.sh, which is run by hand, tries the three examples above, one with a budget and a check that may fail, and one with borrowed requirements.
 
-The tests also compare both searches with trying every subset, for every monotone check on up to five requirements and for generated ones on ten. They do the same with more fixed after any step, on four requirements and on ten, and with the turns inside a ranked search handed out at will. test/large.stet runs searches of up to a million requirements, and checks how many explanations they find. It prints their times. tests/costs.tests limits the steps of one kind of search, over 100 bounds on a version. test/ranked.stet limits the steps of the timetables' ranked searches and some others, with and without `fix`, and gives each ten seconds, or thirty for 100,000 repairs. It also limits the checks of the quick ones. test/by_hand.stet draws long lists, late fixes, problems with few explanations and ones that are mostly free, and expects a ranked search to keep up with what you could do by hand. slow/long_list.stet, which is run by hand, has 200,000 rows. No test limits memory.
+The tests also compare both searches with trying every subset, for every monotone check on up to five requirements and for generated ones on ten. They do the same with more fixed after any step, on four requirements and on ten, and with the turns inside a ranked search handed out at will. test/large.stet runs searches of up to a million requirements, and checks how many explanations they find. It prints their times. tests/costs.tests limits the steps of one kind of search, over 100 bounds on a version. test/ranked.stet limits the steps of the timetables' ranked searches and some others, with and without `fix`, and gives each ten seconds, or thirty for 100,000 repairs, and one second for any step. It also limits the checks of the quick ones, and pauses, fails and copies two that take turns. test/by_hand.stet draws long lists, late fixes, problems with few explanations and ones that are mostly free, and expects a ranked search to keep up with what you could do by hand. slow/long_list.stet, which is run by hand, has 200,000 rows. No test limits memory.
