@@ -40,6 +40,22 @@ expect listed([], suits_a_vegan) == ["repair  at []"]
 expect listed(["ham", "cheese"], _ => false) == ["clash  at []"]
 expect listed([], _ => false) == ["clash  at []"]
 
+// An app needs lib, which can't hold with old. As README.md advises, the check counts lib in
+// whenever it sees app.
+fn can_be_installed(packages: [Str]) -> Bool {
+  has_lib = packages.has("lib") or packages.has("app")
+  not (has_lib and packages.has("old"))
+}
+
+test "a requirement that brings what it needs is blamed for that too" {
+  var search = Search.new(["app", "lib", "old"]), lines = List<Text>()
+  while search.next(can_be_installed) is some(found) {
+    lines.push("{found.kind.name} {found.members.join("+")}")
+  }
+
+  expect lines == ["clash app+old", "repair old", "clash lib+old", "repair app+lib"]
+}
+
 test "the check gets each subset in its original order" {
   _ = listed(["a", "b", "c", "d", "e", "f"], subset => {
     expect subset.is_sorted() and Set.of(subset).size == subset.size

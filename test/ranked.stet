@@ -251,6 +251,26 @@ fn two_versions() {
   }
 }
 
+// Pins 0 to 9 want version 1, pins 10 to 24 want version 2, and the rest want version 3.
+fn version_of(pin: Int) -> Int {
+  if pin < 10 { 1 } else if pin < 25 { 2 } else { 3 }
+}
+
+// The count of checks notices a change in how the listers take turns. If that was meant, record it
+// again.
+fn three_versions() {
+  pins = numbers_below(45)
+  var checks = 0
+  repairs = run("three versions", RankedSearch.new(pins, :repair), 9, 400_000, subset => {
+    checks += 1
+    subset.all(pin => version_of(pin) == version_of(subset[0]))
+  })
+
+  expected = [3, 2, 1].map(kept => pins.filter(pin => version_of(pin) != kept))
+  confirm("three versions", repairs.map(found => found.members) == expected)
+  confirm("three versions", costs_of(repairs) == [25, 30, 35] and checks == 5557)
+}
+
 // Each link has a bit for each of its two nodes.
 fn keep_the_corners_apart(links: [Int]) -> Bool {
   var reached = 1
@@ -263,23 +283,56 @@ fn keep_the_corners_apart(links: [Int]) -> Bool {
   reached & (1 << 25) == 0
 }
 
-fn a_network() {
+// There are two rows of 13 nodes. Each node in turn is linked to the one below, and then to the one
+// on its right.
+fn network_links() -> List<Int> {
   var links = List<Int>()
   for node in 0..26 {
     if node < 13 { links.push((1 << node) | (1 << (node + 13))) }
     if node % 13 < 12 { links.push((1 << node) | (1 << (node + 1))) }
   }
 
+  links
+}
+
+// So many of each cost in turn, from the lowest up.
+fn rising_costs(lowest: Int, counts: [Size]) -> List<Int> {
+  var costs = List<Int>()
+  for at, count in counts { costs.grow_by(count, lowest + at) }
+
+  costs
+}
+
+// How many of the network's repairs cost 2, how many cost 3, and so on up to 13.
+const repair_counts: List<Size> = [14, 24, 22, 20, 18, 16, 14, 12, 10, 8, 6, 5]
+
+fn a_network() {
+  links = network_links()
   repairs =
     run("a network", RankedSearch.new(links, :repair), 999, 2_000_000, keep_the_corners_apart)
-  var expected = List<Int>()
-  for at, count in [14, 24, 22, 20, 18, 16, 14, 12, 10, 8, 6, 5] { expected.grow_by(count, 2 + at) }
-
-  confirm("a network", costs_of(repairs) == expected)
+  confirm("a network", costs_of(repairs) == rising_costs(2, repair_counts))
 
   search = RankedSearch.new(links, :clash)
   paths = run("paths in a network", search, 9999, 3_500_000, keep_the_corners_apart)
   confirm("paths in a network", paths.size == 4096 and costs_of(paths).is_sorted())
+}
+
+fn a_network_with_a_ceiling() {
+  name = "a network with a ceiling"
+  search = RankedSearch.new(network_links(), :repair, ceiling: 11)
+  repairs = run(name, search, 999, 2_000_000, keep_the_corners_apart)
+  confirm(name, repairs.size == 158 and costs_of(repairs) == rising_costs(2, repair_counts[..10]))
+}
+
+fn fixing_a_link() {
+  var search = RankedSearch.new(network_links(), :repair)
+  first = carry_on("before fixing a link", edit search, 150, 2_000_000, keep_the_corners_apart)
+  confirm("before fixing a link", costs_of(first) == rising_costs(2, repair_counts[..9]))
+
+  search.fix([0])
+  later = run("fixing a link", search, 999, 2_000_000, keep_the_corners_apart)
+  confirm("fixing a link", costs_of(later) == rising_costs(11, [7, 5, 3]))
+  confirm("fixing a link", not later.any(found => found.positions.has(0)))
 }
 
 fn free_repairs() {
@@ -406,7 +459,10 @@ fn main() {
   few_checks()
   free_repairs()
   two_versions()
+  three_versions()
   a_network()
+  a_network_with_a_ceiling()
+  fixing_a_link()
   interruptions()
   a_long_list(50_000, 1997, 10s)
 }

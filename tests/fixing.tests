@@ -98,3 +98,16 @@ test "a search that has finished stays finished, and still refuses a bad positio
   expect search.next_within(0, _ => panic("it was checked")) is :finished
   expect search.next(_ => panic("it was checked")) is none
 }
+
+test "equal requirements each have their own cost, and are fixed one at a time" {
+  order: List<Text> = ["ham", "vegan", "ham"]
+  expect rest(RankedSearch.new(order, :clash, [4, 9, 1]))
+    == ["vegan+ham [1, 2] at 10", "ham+vegan [0, 1] at 13"]
+
+  var search = RankedSearch.new(order, :repair, [4, 9, 1])
+  expect rest(search) == ["ham+ham [0, 2] at 5", "vegan [1] at 9"]
+  search.fix([2])
+  expect next(edit search) == "vegan [1] at 9"
+  expect next(edit search) is none
+  expect search.requirements == ["ham", "vegan", "ham"]
+}

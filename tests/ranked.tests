@@ -97,3 +97,14 @@ test "so are too few costs or too many" {
 expect listed(:repair, ceiling: -1) fails :negative_ceiling(-1)
 expect listed(:repair, fixed: [4]) fails :no_such_position(4)
 expect listed(:repair, fixed: [-1]) fails :no_such_position(-1)
+
+test "of several things that are wrong, it refuses the ceiling, then the costs, then the marks" {
+  three: List<Int> = [0, 1, 2]
+  expect RankedSearch.new(three, :repair, [-1, -2], -1, [7, 5]) fails :negative_ceiling(-1)
+  expect RankedSearch.new(three, :repair, [-1, -2], 0, [7, 5]) fails :wrong_number_of_costs(2)
+  expect RankedSearch.new(three, :repair, [1, -1, -2], 0, [7, 5]) fails :cost_out_of_range_at(1)
+  expect RankedSearch.new(three, :repair, [1, 1, 1], 0, [7, 5]) fails :no_such_position(7)
+
+  var search = RankedSearch.new(three, :clash)
+  expect search.fix([7]) fails :search_is_for_clashes
+}
