@@ -11,7 +11,7 @@ must not panic
 part ranked
 
 import ./core/explorer { Explorer }
-import ./core/goal { Cost, total_cost }
+import ./core/goal { Cost, Goal, total_cost }
 import ./core/lister { moves_made }
 import ./core/meaning { Check, is_within, price }
 import ./core/ranker { Ranker }

@@ -141,9 +141,9 @@ pub fn rank(check: Check, request: Request, calls: [RankedCall]) -> Ranking {
 spec fn is_searching(search: RankedSearch<Size>, check: Check, request: Request) -> Bool {
   search.requirements == range_list(0, check.size)
     and search.ranker.agrees_with(check)
-    and search.ranker.kind == request.kind
-    and search.ranker.costs == request.costs
-    and search.ranker.ceiling == request.ceiling
+    and search.ranker.goal.kind == request.kind
+    and search.ranker.goal.costs == request.costs
+    and search.ranker.goal.ceiling == request.ceiling
 }
 
 // One call of `next` or `next_within`. A failure of the check counts as a pause.
@@ -197,9 +197,9 @@ fn fix_more(
     check == old check and identical(search, old search)
   }
 
-  before = copy search.ranker.fixed
+  before = copy search.ranker.goal.fixed
   search.fix(positions) catch Refusal(_) {}
-  if search.ranker.fixed != before { check.fixed = search.ranker.fixed }
+  if search.ranker.goal.fixed != before { check.fixed = search.ranker.goal.fixed }
 }
 
 // So whichever searches they came from, every repair touches every clash.
@@ -265,9 +265,9 @@ pub fn ranked_mistreats_fixed(
   replies: [Bool],
 ) -> Bool {
   require every position, requirement in search.requirements { requirement == position }
-  claim not result and search.ranker.fixed == old search.ranker.fixed
+  claim not result and search.ranker.goal.fixed == old search.ranker.goal.fixed
 
-  var watch = Watch { fixed: search.ranker.fixed }
+  var watch = Watch { fixed: search.ranker.goal.fixed }
   {
     if max_steps is some(budget) {
       progress = search.next_within(budget, subset => watch.reply(subset, replies))

@@ -18,7 +18,7 @@ pub type RankedProgress<T> = found(RankedExplanation<T>) | paused | finished
 pub type RankedSearch<T: Copy> {
   pub readonly requirements: List<T>,
   internal readonly ranker: Ranker,
-} where ranker.costs.size == requirements.size
+} where ranker.goal.costs.size == requirements.size
 
 // Starts a search for one kind of explanation. Nothing is checked until you ask for one.
 //
@@ -38,10 +38,10 @@ pub fn RankedSearch.new(
     == (are_costs(costs, size_given) and is_within(0, ceiling) and is_below(fixed, size_given))
   claim if succeeds {
     identical(result.requirements, old requirements)
-      and result.ranker.kind == kind
-      and stands_for(result.ranker.costs, costs)
-      and result.ranker.ceiling == ceiling
-      and have_same_members(result.ranker.fixed, fixed)
+      and result.ranker.goal.kind == kind
+      and stands_for(result.ranker.goal.costs, costs)
+      and result.ranker.goal.ceiling == ceiling
+      and have_same_members(result.ranker.goal.fixed, fixed)
       and result.ranker.listed().size == 0
       and every check: Check {
         if check.size == size_given and have_same_members(check.fixed, fixed) {
@@ -52,8 +52,14 @@ pub fn RankedSearch.new(
 
   if ceiling is some(most) and most < 0 { fail :negative_ceiling(most) }
   size = requirements.size
-  ranker = Ranker.new(kind, checked_costs(costs, size), ceiling, checked_positions(fixed, size))
-  RankedSearch { requirements, ranker }
+  goal = Goal {
+    kind,
+    costs: checked_costs(costs, size),
+    ceiling,
+    fixed: checked_positions(fixed, size),
+  }
+
+  RankedSearch { requirements, ranker: Ranker.new(goal) }
 }
 
 // Returns the cheapest explanation that this search hasn't returned before, or none if there are no
@@ -132,31 +138,32 @@ pub fn RankedSearch.next_within<T: Copy, E>(
 //
 // It fails, and changes nothing, if the search is for clashes or a position has no requirement.
 pub fn RankedSearch.fix(edit self, positions: [Int]) fails Refusal {
-  claim succeeds == (@ranker.kind == :repair and is_below(positions, @requirements.size))
-  claim @has_same_goal(old self) and @has_listed(old self, none)
-  claim if fails or is_subset(positions, old @ranker.fixed) or (old self).is_finished() {
+  claim succeeds == (@ranker.goal.kind == :repair and is_below(positions, @requirements.size))
+  claim identical(@requirements, old @requirements) and @has_listed(old self, none)
+  claim @ranker.goal == Goal { ..old @ranker.goal, fixed: @ranker.goal.fixed }
+  claim if fails or is_subset(positions, old @ranker.goal.fixed) or (old self).is_finished() {
     identical(self, old self)
   } else {
-    have_same_members(@ranker.fixed, old @ranker.fixed + positions)
+    have_same_members(@ranker.goal.fixed, old @ranker.goal.fixed + positions)
   }
 
   claim every check: Check, stricter: Check {
-    if @ranker.fixed != old @ranker.fixed
+    if @ranker.goal.fixed != old @ranker.goal.fixed
         and (old @ranker).agrees_with(check)
         and stricter.extends(check)
-        and stricter.fixed == @ranker.fixed {
+        and stricter.fixed == @ranker.goal.fixed {
       @ranker.agrees_with(stricter)
     }
   }
 
-  if @ranker.kind == :clash { fail :search_is_for_clashes }
-  marks = @ranker.fixed.map(position => Int(position)) + positions
+  if @ranker.goal.kind == :clash { fail :search_is_for_clashes }
+  marks = @ranker.goal.fixed.map(position => Int(position)) + positions
   fixed = checked_positions(marks, @requirements.size)
-  prove if is_subset(positions, @ranker.fixed) { fixed == @ranker.fixed } by {
-    same_members_sorted(fixed, @ranker.fixed, (a, b) => a < b)
+  prove if is_subset(positions, @ranker.goal.fixed) { fixed == @ranker.goal.fixed } by {
+    same_members_sorted(fixed, @ranker.goal.fixed, (a, b) => a < b)
   }
 
-  if fixed != @ranker.fixed and not @is_finished() { @ranker.restart(fixed) }
+  if fixed != @ranker.goal.fixed and not @is_finished() { @ranker.restart(fixed) }
 }
 
 internal fn RankedSearch.is_finished(self) -> Bool { @ranker.need() == :nothing }
@@ -189,9 +196,9 @@ fn RankedSearch.step<T: Copy, E>(
 
   positions = try @ranker.step(answer)
   RankedExplanation {
-    kind: @ranker.kind,
+    kind: @ranker.goal.kind,
     members: members_at(@requirements, positions),
-    cost: total_cost(positions, @ranker.costs),
+    cost: total_cost(positions, @ranker.goal.costs),
     positions,
   }
 }
@@ -231,25 +238,19 @@ spec fn RankedSearch.is_further_than(self, before: RankedSearch<T>) -> Bool {
   @ranker.work_left() < before.ranker.work_left()
 }
 
-// Whether it has the same requirements, kind, costs and ceiling as before.
-spec fn RankedSearch.has_same_goal(self, before: RankedSearch<T>) -> Bool {
-  identical(@requirements, before.requirements)
-    and @ranker.kind == before.ranker.kind
-    and @ranker.costs == before.ranker.costs
-    and @ranker.ceiling == before.ranker.ceiling
-}
-
 // Whether it's looking for the same thing as before, and has concluded nothing false since.
 spec fn RankedSearch.follows<T: Copy, E>(
   self,
   before: RankedSearch<T>,
   is_consistent: fn([T]) -> Bool fails E,
 ) -> Bool {
-  @has_same_goal(before) and @ranker.fixed == before.ranker.fixed and every check: Check {
-    if before.ranker.agrees_with(check) and behaves_as(is_consistent, @requirements, check) {
-      @ranker.agrees_with(check)
+  identical(@requirements, before.requirements)
+    and @ranker.goal == before.ranker.goal
+    and every check: Check {
+      if before.ranker.agrees_with(check) and behaves_as(is_consistent, @requirements, check) {
+        @ranker.agrees_with(check)
+      }
     }
-  }
 }
 
 // Whether the search has listed just this since `before`, and had never listed it.
@@ -261,10 +262,10 @@ spec fn RankedSearch.has_listed(
   found = news else return @ranker.listed() == before.ranker.listed()
   @ranker.listed() == before.ranker.listed() + [found.positions]
     and not before.ranker.listed().has(found.positions)
-    and found.kind == @ranker.kind
+    and found.kind == @ranker.goal.kind
     and is_below(found.positions, @requirements.size)
-    and not meets(found.positions, @ranker.fixed)
+    and not meets(found.positions, @ranker.goal.fixed)
     and identical(found.members, found.positions.map(position => @requirements[position]))
-    and found.cost == price(found.positions, @ranker.costs)
-    and is_within(found.cost, @ranker.ceiling)
+    and found.cost == price(found.positions, @ranker.goal.costs)
+    and is_within(found.cost, @ranker.goal.ceiling)
 }

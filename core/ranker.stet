@@ -9,9 +9,9 @@ import ./explorer { Need }
 import ./goal { Cost, Goal, total_cost }
 import ./history { History }
 import ./lister { Lister, moves_made, what_is_found }
-import ./meaning { Check, Kind, fixing_filters_repairs, is_within, price }
+import ./meaning { Check, fixing_filters_repairs, is_within, price }
 import ./questions { confirm_below }
-import ./sets { have_same_members, is_ascending, is_below, is_subset, meets }
+import ./sets { is_ascending, is_below, is_subset, meets }
 import ./sorter { Sorter }
 import ./turns { Turns }
 
@@ -22,10 +22,7 @@ const second_climbers_wait = 1_000_000.0
 const sorters_wait = 50_000_000.0
 
 pub type Ranker {
-  pub readonly kind: Kind,
-  pub readonly costs: List<Cost>,
-  pub readonly ceiling: i128?,
-  pub readonly fixed: List<Size>,
+  pub readonly goal: Goal,
   listers: List<Lister>,
   turns: Turns,
   history: History,
@@ -33,32 +30,27 @@ pub type Ranker {
   shown: ProofOnly<List<List<Size>>>,
 }
   claim @turns.debts.size == @listers.size
-  claim every lister in @listers {
-    lister.goal() == Goal { kind: @kind, costs: @costs, ceiling: @ceiling, fixed: @fixed }
-  }
-  claim is_ascending(@fixed) and is_below(@fixed, @costs.size)
-  claim @history.highest_cost >= 0 and is_within(@history.highest_cost, @ceiling)
-  claim every set in @shown { is_below(set, @costs.size) }
+  claim @goal.is_valid() and every lister in @listers { lister.goal() == @goal }
+  claim @history.highest_cost >= 0 and is_within(@history.highest_cost, @goal.ceiling)
+  claim every set in @shown { is_below(set, @goal.costs.size) }
   // Nothing that has been shown or passed over can be shown again.
-  claim are_behind(@shown, @history, @costs)
-  claim every lister in @listers { are_behind(lister.found(), @history, @costs) }
+  claim are_behind(@shown, @history, @goal.costs)
+  claim every lister in @listers { are_behind(lister.found(), @history, @goal.costs) }
 
 // The explanations that it has returned.
 pub spec fn Ranker.listed(self) -> [List<Size>] { @shown }
 
-spec fn Ranker.goal(self) -> Goal {
-  Goal { kind: @kind, costs: @costs, ceiling: @ceiling, fixed: @fixed }
-}
-
 // Whether all that it has concluded is true of this check.
 pub spec fn Ranker.agrees_with(self, check: Check) -> Bool {
   opaque
-  @goal().matches(check)
+  @goal.matches(check)
     and (every lister in @listers { lister.agrees_with(check) })
-    and (every set in @shown { meets(set, @fixed) or check.explains_minimally(@kind, set) })
+    and (every set in @shown {
+      meets(set, @goal.fixed) or check.explains_minimally(@goal.kind, set)
+    })
     and every set: List<Size> {
-      if @goal().wants(check, set) and not @shown.has(set) {
-        @history.lets_through(set, price(set, @costs))
+      if @goal.wants(check, set) and not @shown.has(set) {
+        @history.lets_through(set, price(set, @goal.costs))
       }
     }
 }
@@ -87,32 +79,15 @@ pub spec fn Ranker.work_left(self) -> (Int, Int, Int, Int) {
   )
 }
 
-pub fn Ranker.new(
-  kind: Kind,
-  take costs: List<Cost>,
-  ceiling: i128?,
-  take fixed: List<Size>,
-) -> Ranker {
-  proved require is_ascending(fixed) and is_below(fixed, costs.size) and is_within(0, ceiling)
-  claim result.kind == kind and result.costs == old costs and result.ceiling == ceiling
-  claim result.fixed == old fixed and result.listed().size == 0
+pub fn Ranker.new(take goal: Goal) -> Ranker {
+  proved require goal.is_valid()
+  claim result.goal == old goal and result.listed().size == 0
   claim every check: Check {
-    if check.size == old costs.size and have_same_members(check.fixed, old fixed) {
-      result.agrees_with(check)
-    }
+    if result.goal.matches(check) { result.agrees_with(check) }
   }
 
-  (listers, turns) = start(Goal { kind, costs, ceiling, fixed })
-  Ranker {
-    kind,
-    costs,
-    ceiling,
-    fixed,
-    listers,
-    turns,
-    history: History.new(),
-    shown: proof_only([]),
-  }
+  (listers, turns) = start(goal)
+  Ranker { goal, listers, turns, history: History.new(), shown: proof_only([]) }
 }
 
 fn start(goal: Goal) -> (List<Lister>, Turns) {
@@ -141,8 +116,8 @@ pub fn Ranker.need(self) -> Need { @listers[@turns.current].need() }
 // The positions of the subset to check, in ascending order.
 pub fn Ranker.question(self) -> List<Size> {
   require @need() == :check
-  claim is_ascending(result) and is_subset(@fixed, result)
-  claim result.all(position => position < @costs.size)
+  claim is_ascending(result) and is_subset(@goal.fixed, result)
+  claim result.all(position => position < @goal.costs.size)
   claim every check: Check {
     if @agrees_with(check) {
       is_subset(check.fixed, result) and @is_right(check.allows(result), check)
@@ -150,7 +125,7 @@ pub fn Ranker.question(self) -> List<Size> {
   }
 
   positions = @listers[@turns.current].question()
-  confirm_below(positions, @costs.size)
+  confirm_below(positions, @goal.costs.size)
   positions
 }
 
@@ -165,15 +140,12 @@ pub spec fn Ranker.is_right(self, is_consistent: Bool, check: Check) -> Bool {
 pub fn Ranker.step(edit self, answer: Bool?) -> List<Size>? {
   require @need() == if answer is none { :work } else { :check }
   claim moves_made() == Int(answer is none)
-  claim @kind == old @kind and @costs == old @costs
-  claim @ceiling == old @ceiling and @fixed == old @fixed
-  claim @work_left() < (old self).work_left()
-  claim if result is some(positions) { positions.all(position => position < @costs.size) }
+  claim @goal == old @goal and @work_left() < (old self).work_left()
+  claim if result is some(positions) { positions.all(position => position < @goal.costs.size) }
   claim match result {
     some(positions) => @listed() == (old self).listed() + [positions]
       and not (old self).listed().has(positions)
-      and not meets(positions, @fixed)
-      and is_within(price(positions, @costs), @ceiling)
+      and @goal.admits(positions)
     none => @listed() == (old self).listed()
   }
 
@@ -188,7 +160,7 @@ pub fn Ranker.step(edit self, answer: Bool?) -> List<Size>? {
   if answer is none {
     @turns.charge_move(@listers[turn].effort())
   } else {
-    @turns.charge_check(@costs.size)
+    @turns.charge_check(@goal.costs.size)
   }
 
   found = @listers[turn].step(answer)
@@ -204,13 +176,13 @@ pub fn Ranker.step(edit self, answer: Bool?) -> List<Size>? {
     what_is_found(@listers[turn], check)
   }
 
-  confirm_below(positions, @costs.size)
-  is_unshown = @history.add(positions, total_cost(positions, @costs))
+  confirm_below(positions, @goal.costs.size)
+  is_unshown = @history.add(positions, total_cost(positions, @goal.costs))
   prove every set: List<Size> {
-    if is_behind(set, old @history, @costs) { is_behind(set, @history, @costs) }
+    if is_behind(set, old @history, @goal.costs) { is_behind(set, @history, @goal.costs) }
   }
 
-  prove is_behind(positions, @history, @costs)
+  prove is_behind(positions, @history, @goal.costs)
   if not is_unshown { return none }
   @shown = proof_only(@shown + [positions])
   positions
@@ -221,26 +193,26 @@ pub fn Ranker.step(edit self, answer: Bool?) -> List<Size>? {
 // The known clashes would still be clashes, but some would no longer be minimal. Those weaken the
 // bounds so much that carrying on with them can take exponentially longer than this does.
 pub fn Ranker.restart(edit self, take fixed: List<Size>) {
-  proved require @kind == :repair and is_subset(@fixed, fixed)
-  proved require is_ascending(fixed) and is_below(fixed, @costs.size)
-  claim @fixed == old fixed and @listed() == (old self).listed()
+  proved require @goal.kind == :repair and is_subset(@goal.fixed, fixed)
+  proved require is_ascending(fixed) and is_below(fixed, @goal.costs.size)
+  claim @goal == Goal { ..old @goal, fixed: old fixed } and @listed() == (old self).listed()
   claim every check: Check, stricter: Check {
-    if (old self).agrees_with(check) and stricter.extends(check) and stricter.fixed == @fixed {
+    if (old self).agrees_with(check) and stricter.extends(check) and stricter.fixed == @goal.fixed {
       @agrees_with(stricter)
     }
   }
 
-  (listers, turns) = start(Goal { kind: @kind, costs: @costs, ceiling: @ceiling, fixed })
+  @goal.fixed = fixed
+  (listers, turns) = start(@goal)
   @listers = listers
   @turns = turns
-  @fixed = fixed
 
   prove every check: Check, stricter: Check, set: List<Size> {
-    if (old self).agrees_with(check) and stricter.extends(check) and stricter.fixed == @fixed {
+    if (old self).agrees_with(check) and stricter.extends(check) and stricter.fixed == @goal.fixed {
       if @shown.has(set) {
-        meets(set, @fixed) or stricter.explains_minimally(:repair, set)
+        meets(set, @goal.fixed) or stricter.explains_minimally(:repair, set)
       } else {
-        not @goal().wants(stricter, set) or @history.lets_through(set, price(set, @costs))
+        not @goal.wants(stricter, set) or @history.lets_through(set, price(set, @goal.costs))
       }
     }
   } by {

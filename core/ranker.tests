@@ -1,5 +1,6 @@
 // Searches that are small enough to compare with trying every subset never give the other listers
 // a turn. So here the turns are handed out by the test.
+import ./meaning { Kind }
 import /tests/model { by_trying_every_subset, mask_of, members_of, monotone_tables, numbers_below }
 
 fn Ranker.give_turn_to(edit self, lister: Size) {
@@ -13,14 +14,14 @@ data Run { ranker: Ranker, answers: List<Bool>, owed: List<Int> }
 
 fn Run.new(kind: Kind, costs: [Int], ceiling: Int?, take answers: List<Bool>) -> Run {
   all = by_trying_every_subset(costs.size, subset => answers[subset])
-  ranker = Ranker.new(kind, costs.map(cost => Cost(cost)), ceiling, [])
+  ranker = Ranker.new(Goal { kind, costs: costs.map(cost => Cost(cost)), ceiling, fixed: [] })
   var run = Run { ranker, answers, owed: if kind == :clash { all.clashes } else { all.repairs } }
   run.owed = run.owed.filter(set => ceiling is not some(most) or run.cost_of(set) <= most)
   run
 }
 
 fn Run.cost_of(self, set: Int) -> Int {
-  members_of(set, @ranker.costs.size).sum(i => Int(@ranker.costs[i]))
+  members_of(set, @ranker.goal.costs.size).sum(i => Int(@ranker.goal.costs[i]))
 }
 
 fn Run.is_finished(self) -> Bool { @ranker.need() == :nothing }
@@ -41,8 +42,8 @@ fn Run.step(edit self, lister: Size) {
 }
 
 fn Run.fix(edit self, mark: Size) {
-  if @ranker.kind == :clash or @is_finished() { return }
-  @ranker.restart(Set.of(@ranker.fixed + [mark]).keys().sorted())
+  if @ranker.goal.kind == :clash or @is_finished() { return }
+  @ranker.restart(Set.of(@ranker.goal.fixed + [mark]).keys().sorted())
   @owed.retain(set => (set >> mark) & 1 == 0)
 }
 

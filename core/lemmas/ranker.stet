@@ -8,7 +8,7 @@ pub proof fn what_is_ranked(ranker: Ranker, check: Check) {
   claim every set in ranker.listed() {
     is_ascending(set)
       and is_below(set, check.size)
-      and (meets(set, ranker.fixed) or check.explains_minimally(ranker.kind, set))
+      and (meets(set, ranker.goal.fixed) or check.explains_minimally(ranker.goal.kind, set))
   }
 }
 
@@ -19,14 +19,16 @@ pub proof fn nothing_is_skipped(ranker: Ranker, check: Check, set: List<Size>) {
 
   spec is_missing = is_ascending(set)
     and is_below(set, check.size)
-    and check.explains_minimally(ranker.kind, set)
+    and check.explains_minimally(ranker.goal.kind, set)
     and not ranker.listed().has(set)
   claim if is_missing {
-    every earlier in ranker.listed() { price(earlier, ranker.costs) <= price(set, ranker.costs) }
+    every earlier in ranker.listed() {
+      price(earlier, ranker.goal.costs) <= price(set, ranker.goal.costs)
+    }
   }
 
   claim if is_missing and ranker.need() == :nothing {
-    not is_within(price(set, ranker.costs), ranker.ceiling)
+    not is_within(price(set, ranker.goal.costs), ranker.goal.ceiling)
   }
 
   what_is_found(ranker.listers[ranker.turns.current], check)
