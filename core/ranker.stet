@@ -15,11 +15,29 @@ import ./sets { is_ascending, is_below, is_subset, meets }
 import ./sorter { Sorter }
 import ./turns { Turns }
 
-// How much effort the first climber can spend without a find before the others get a turn. That's a
-// few milliseconds for the second climber, and a few tenths of a second for the sorters, which may
-// make far more checks.
-const second_climbers_wait = 1_000_000.0
-const sorters_wait = 50_000_000.0
+// The listers that take turns. Each waits until the first has spent so much effort without a find.
+// That's a few milliseconds for the second climber, and a few tenths of a second for the sorters,
+// which may make far more checks.
+table Approach             | wait: F64 {
+  climb_smallest_first     | 0.0
+  sort_favoring_own_kind   | 50_000_000.0
+  sort_favoring_other_kind | 50_000_000.0
+  climb_depth_first        | 1_000_000.0
+}
+
+// The two climbers only differ in how they treat requirements that cost nothing.
+fn Approach.suits(self, goal: Goal) -> Bool { self != :climb_depth_first or goal.costs.has(0) }
+
+fn Approach.lister(self, goal: Goal) -> Lister {
+  proved require goal.is_valid()
+
+  match self {
+    :climb_smallest_first => :climber(Climber.new(goal, :smallest_first))
+    :sort_favoring_own_kind => :sorter(Sorter.new(goal, favor: goal.kind))
+    :sort_favoring_other_kind => :sorter(Sorter.new(goal, favor: goal.kind.other()))
+    :climb_depth_first => :climber(Climber.new(goal, :depth_first))
+  }
+}
 
 pub type Ranker {
   pub readonly goal: Goal,
@@ -100,14 +118,9 @@ fn start(goal: Goal) -> (List<Lister>, Turns) {
     }
   }
 
-  var listers: List<Lister> = [
-    :climber(Climber.new(goal, :smallest_first)),
-    :sorter(Sorter.new(goal, favor: goal.kind)),
-    :sorter(Sorter.new(goal, favor: goal.kind.other())),
-  ]
-  if not goal.costs.has(0) { return (listers, Turns.new([sorters_wait, sorters_wait])) }
-  listers.push(:climber(Climber.new(goal, :depth_first)))
-  (listers, Turns.new([sorters_wait, sorters_wait, second_climbers_wait]))
+  approaches = Approach.all.filter(approach => approach.suits(goal))
+  listers = approaches.map(approach => approach.lister(goal))
+  (listers, Turns.new(approaches.map(approach => approach.wait)))
 }
 
 // Whether the next step is a check or a move, or there's none since the search is over.

@@ -4,8 +4,7 @@ import ./meaning { Kind }
 import /tests/model { by_trying_every_subset, mask_of, members_of, monotone_tables, numbers_below }
 
 fn Ranker.give_turn_to(edit self, lister: Size) {
-  @turns =
-    Turns.new(List.filled_by(@listers.size - 1, at => if at + 1 == lister { -1.0 } else { 1.0 }))
+  @turns = Turns.new(List.filled_by(@listers.size, at => if at == lister { 0.0 } else { 1.0 }))
   @turns.pass()
 }
 

@@ -14,13 +14,12 @@ const reward = 50_000.0
 pub type Turns { pub readonly debts: List<F64>, pub readonly current: Size }
   claim @current < @debts.size
 
-// Each of the other listers starts with a debt, so it waits until the main one has worked as much.
+// Each lister starts with its wait as a debt, and the main one goes first.
 pub fn Turns.new(waits: [F64]) -> Turns {
-  claim result.debts.size == 1 + waits.size
+  require not waits.is_empty()
+  claim result.debts.size == waits.size
 
-  var debts: List<F64> = [0.0]
-  debts.extend(waits)
-  Turns { debts, current: 0 }
+  Turns { debts: copy waits, current: 0 }
 }
 
 pub fn Turns.charge_move(edit self, effort: F64) { @debts[@current] += effort }
