@@ -12,8 +12,8 @@ part ranked
 
 import ./core/explorer { Explorer }
 import ./core/goal { Cost, Goal, total_cost }
-import ./core/lister { moves_made }
 import ./core/meaning { Check, is_within, price }
+import ./core/moves { moves_made }
 import ./core/ranker { Ranker }
 import ./core/sets { have_same_members, is_ascending, is_below, is_subset, meets }
 

@@ -1,10 +1,8 @@
 // One branch of the search for the lightest hitting sets. It stands for every set that has all of
 // its chosen elements and none of its barred ones.
 
+import ./hitting_sets { Weight, hits_all, is_family, weigh, weight_at }
 import ./sets { is_below, is_distinct, is_subset, meets }
-import ./walk { hits_all }
-
-pub type Weight = i128 where 0 <= it <= 1 << 78
 
 pub data Branch {
   // No hitting set in the branch is lighter than this.
@@ -85,18 +83,6 @@ spec fn work_below(open_count: Int, limit: Int) -> Int {
   } else {
     2 * work_below(open_count - 1, limit) + max(limit, 0) + 2
   }
-}
-
-pub spec fn weigh(set: [Int], weights: [Weight]) -> Int {
-  claim result >= 0
-
-  set.sum(element => weight_at(element, weights))
-}
-
-pub spec fn weight_at(element: Int, weights: [Weight]) -> Int { weights.get(element) else 0 }
-
-pub spec fn is_family(family: [List<Size>], size: Int) -> Bool {
-  every set in family { is_distinct(set) and is_below(set, size) }
 }
 
 // Looks through the family to see what should be done with the branch.

@@ -8,17 +8,16 @@
 
 part lemmas/climber
 
-import ./branch { Weight, weigh, weight_at }
-import ./explorer { Need }
 import ./frontier { Frontier, none_is_left, what_is_proposed }
 import ./goal { Cost, Goal }
+import ./hitting_sets { Weight, is_new, weigh, weight_at }
 import ./meaning {
   Check, Kind, is_within, kinds_are_dual, nothing_is_smaller, opposite_kinds_meet, price,
 }
 import ./questions { all_but, subset_to_check }
 import ./sets { have_same_members, is_ascending, is_below, is_distinct, is_subset, meets, minus }
 import ./shrink { Shrink }
-import ./walk { is_new }
+import ./steps { Need }
 
 // What a cost of 1 weighs, which is one more than the number of requirements.
 type Scale = i128 where 1 <= it <= (1 << 48) + 1

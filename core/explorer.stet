@@ -11,6 +11,7 @@
 
 part lemmas/explorer
 
+import ./hitting_sets { hits_all, is_new }
 import ./logarithms { log2_up }
 import ./meaning {
   Check, Kind, kinds_are_dual, nothing_is_smaller, opposite_kinds_meet, supersets_explain,
@@ -20,12 +21,11 @@ import ./sets {
   complement, have_same_members, is_ascending, is_below, is_distinct, is_subset, meets, minus,
 }
 import ./shrink { Shrink }
-import ./walk { Walk, hits_all, is_new, less_would_miss, proposal_is_learned }
+import ./steps { Need }
+import ./walk { Walk, less_would_miss, proposal_is_learned }
 
 // The positions are in ascending order.
 pub data Finding { kind: Kind, positions: List<Size> }
-
-pub type Need = check | work | nothing
 
 // It shrinks explanations of the favored kind, and the walk proposes those of the other.
 pub type Explorer {

@@ -10,10 +10,10 @@
 
 part lemmas/frontier
 
-import ./branch { Branch, Weight, is_family, weigh, weight_at }
+import ./branch { Branch }
+import ./hitting_sets { State, Weight, hits_all, is_family, is_new, weigh, weight_at }
 import ./queue { Queue }
 import ./sets { have_same_members, is_ascending, is_below, is_distinct, is_subset, meets, minus }
-import ./walk { State, hits_all, is_new }
 
 pub type Frontier {
   pub readonly weights: List<Weight>,

@@ -1,13 +1,12 @@
 // One way of listing the explanations, cheapest first. Each would find them all by itself.
 
 import ./climber { Climber, what_is_climbed }
-import ./explorer { Need }
-import ./frontier { Frontier }
 import ./goal { Goal }
 import ./meaning { Check }
+import ./moves { moves_made }
 import ./sets { is_ascending, is_below, is_subset }
 import ./sorter { Sorter, what_is_sorted }
-import ./walk { Walk }
+import ./steps { Need }
 
 pub type Lister = climber(Climber) | sorter(Sorter)
 
@@ -125,9 +124,4 @@ pub spec fn Lister.work_left(self) -> (Int, Int, Int, Int) {
     :climber(climber) => climber.work_left()
     :sorter(sorter) => sorter.work_left()
   }
-}
-
-// How many moves this call has made so far.
-pub spec fn moves_made() -> Int {
-  Walk.advance.calls.size + Frontier.advance.calls.size + Sorter.take_cheapest.calls.size
 }

@@ -5,14 +5,15 @@
 part lemmas/ranker
 
 import ./climber { Climber }
-import ./explorer { Need }
 import ./goal { Cost, Goal, total_cost }
 import ./history { History }
-import ./lister { Lister, moves_made, what_is_found }
+import ./lister { Lister, what_is_found }
 import ./meaning { Check, fixing_filters_repairs, is_within, price }
+import ./moves { moves_made }
 import ./questions { confirm_below }
 import ./sets { is_ascending, is_below, is_subset, meets }
 import ./sorter { Sorter }
+import ./steps { Need }
 import ./turns { Turns }
 
 // The listers that take turns. Each waits until the first has spent so much effort without a find.

@@ -5,10 +5,11 @@
 // one of the kind that isn't favored takes just one check, and there are no branches to keep. So
 // this is far quicker than the climber if the favored kind are few.
 
-import ./explorer { Explorer, Need, nothing_is_missed, what_is_listed }
+import ./explorer { Explorer, nothing_is_missed, what_is_listed }
 import ./goal { Goal, total_cost }
 import ./meaning { Check, Kind, is_within, price }
 import ./sets { is_ascending, is_below, is_subset }
+import ./steps { Need }
 
 pub type Sorter {
   pub readonly goal: Goal,

@@ -13,9 +13,8 @@
 part lemmas/walk
 
 import ./cover { Cover, are_all_needed, is_needed }
+import ./hitting_sets { State, hits_all, is_new }
 import ./sets { is_ascending, is_below, is_distinct, is_subset, meets, minus }
-
-pub type State = proposing | moving | finished
 
 pub type Walk {
   pub readonly state: State,
@@ -194,15 +193,6 @@ fn bar_all(edit barred: List<Size>, edit is_barred: List<Bool>, set: [Size]) {
       barred.push(element)
     }
   }
-}
-
-pub spec fn hits_all(set: [Int], family: [List<Size>]) -> Bool {
-  every other in family { meets(set, other) }
-}
-
-// Whether a set is a hitting set that has none of the accepted ones inside it.
-pub spec fn is_new(set: [Int], family: [List<Size>], accepted: [List<Size>]) -> Bool {
-  hits_all(set, family) and every other in accepted { not is_subset(other, set) }
 }
 
 // Whether a set belongs to an earlier branch than the current one.
