@@ -16,6 +16,7 @@ import ./core/meaning { Check, is_within, price }
 import ./core/moves { moves_made }
 import ./core/ranker { Ranker }
 import ./core/sets { have_same_members, is_ascending, is_below, is_subset, meets }
+import ./core/steps { Step }
 
 // Either `:clash` or `:repair`.
 pub type Kind = meaning.Kind
@@ -181,8 +182,8 @@ fn Search.step<T: Copy, E>(edit self, is_consistent: fn([T]) -> Bool fails E) ->
     }
   } except [is_consistent]
 
-  if @explorer.need() == :work {
-    @explorer.work()
+  if @explorer.need() == :move {
+    @explorer.move()
     return none
   }
 

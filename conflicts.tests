@@ -111,8 +111,8 @@ test "a move takes a step of the budget, as a check does" {
       subset.sum() <= 12
     })
 
-    if explorer.need() == :work {
-      explorer.work()
+    if explorer.need() == :move {
+      explorer.move()
       expect checks == 0
       moves_in_a_row += 1
       most_in_a_row = max(most_in_a_row, moves_in_a_row)

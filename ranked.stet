@@ -179,11 +179,11 @@ fn RankedSearch.step<T: Copy, E>(
   claim steps_taken() == 1 except [is_consistent]
 
   // Nothing changes until the check has answered, so its failure can't spoil the search.
-  var answer: Bool? = none
+  var step = Step.move
   if @ranker.need() == :check {
     subset = @ranker.question()
     given = ask(members_at(@requirements, subset), is_consistent)
-    answer = given
+    step = :answer(given)
 
     // Each importer proves this function again for each of its checks, and this step makes it
     // quick.
@@ -194,7 +194,7 @@ fn RankedSearch.step<T: Copy, E>(
     }
   }
 
-  positions = try @ranker.step(answer)
+  positions = try @ranker.step(step)
   RankedExplanation {
     kind: @ranker.goal.kind,
     members: members_at(@requirements, positions),

@@ -17,7 +17,7 @@ import ./meaning {
 import ./questions { all_but, subset_to_check }
 import ./sets { have_same_members, is_ascending, is_below, is_distinct, is_subset, meets, minus }
 import ./shrink { Shrink }
-import ./steps { Need }
+import ./steps { Need, Step }
 
 // What a cost of 1 weighs, which is one more than the number of requirements.
 type Scale = i128 where 1 <= it <= (1 << 48) + 1
@@ -58,7 +58,7 @@ pub type Climber {
       and not meets(@frontier.proposed(), shrink.members)
   }
 
-// The explanations that `answer` has returned.
+// The explanations that `step` has returned.
 pub spec fn Climber.found(self) -> [List<Size>] { @frontier.accepted }
 
 // Whether all that it has concluded is true of this check.
@@ -123,28 +123,18 @@ fn limit_of(ceiling: i128?, scale: Scale) -> i128 {
   }
 }
 
-// Whether to call `question` and `answer` next, or `work`, or nothing since the search is over.
+// Whether the next step is a check or a move, or there's none since the search is over.
 pub fn Climber.need(self) -> Need {
   match @frontier.state {
     :proposing => :check
-    :moving => :work
+    :moving => :move
     :finished => :nothing
   }
 }
 
-// About how many positions `work` would look at.
+// About how many positions its next move would look at.
 pub fn Climber.effort(self) -> F64 {
   F64(@goal.costs.size) + if @frontier.unreviewed > 0 { 0.0 } else { @stored }
-}
-
-pub fn Climber.work(edit self) {
-  require @need() == :work
-  claim @work_left() < (old self).work_left() and @found() == (old self).found()
-  claim every check: Check {
-    if (old self).agrees_with(check) { @agrees_with(check) }
-  }
-
-  @frontier.advance()
 }
 
 // The positions of the subset to check, in ascending order.
@@ -172,9 +162,33 @@ pub spec fn Climber.is_right(self, is_consistent: Bool, check: Check) -> Bool {
   }
 }
 
+// Returns the positions of the explanation that this step finds, if any, in ascending order.
+pub fn Climber.step(edit self, step: Step) -> List<Size>? {
+  require @need() == step.need()
+  claim @work_left() < (old self).work_left()
+  claim match result {
+    some(positions) => @found() == (old self).found() + [positions] and @goal.admits(positions)
+    none => @found() == (old self).found()
+  }
+
+  claim every check: Check {
+    if (old self).agrees_with(check)
+        and (step is not :answer(given) or (old self).is_right(given, check)) {
+      @agrees_with(check)
+    }
+  }
+
+  match step {
+    :answer(is_consistent) => return @answer(is_consistent)
+    :move => @frontier.advance()
+  }
+
+  none
+}
+
 // Takes the answer to `question()`, and returns the positions of the explanation that it completes,
 // if any, in ascending order.
-pub fn Climber.answer(edit self, is_consistent: Bool) -> List<Size>? {
+fn Climber.answer(edit self, is_consistent: Bool) -> List<Size>? {
   require @need() == :check
   claim @work_left() < (old self).work_left()
   claim match result {

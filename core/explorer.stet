@@ -104,17 +104,17 @@ pub fn Explorer.new(size: Size, favor: Kind, take fixed: List<Size> = []) -> Exp
   Explorer { size, favor, fixed, walk: Walk.new(size), shrink: none }
 }
 
-// Whether to call `question` and `answer` next, or `work`, or nothing since the search is over.
+// Whether to call `question` and `answer` next, or `move`, or nothing since the search is over.
 pub fn Explorer.need(self) -> Need {
   match @walk.state {
     :proposing => :check
-    :moving => :work
+    :moving => :move
     :finished => :nothing
   }
 }
 
-pub fn Explorer.work(edit self) {
-  require @need() == :work
+pub fn Explorer.move(edit self) {
+  require @need() == :move
   claim @answers_allowed() == (old self).answers_allowed()
   claim @work_left() < (old self).work_left()
   claim every kind: Kind { @listed(kind) == (old self).listed(kind) }

@@ -6,7 +6,7 @@ import ./meaning { Check }
 import ./moves { moves_made }
 import ./sets { is_ascending, is_below, is_subset }
 import ./sorter { Sorter, what_is_sorted }
-import ./steps { Need }
+import ./steps { Need, Step }
 
 pub type Lister = climber(Climber) | sorter(Sorter)
 
@@ -41,11 +41,10 @@ pub fn Lister.question(self) -> List<Size> {
   }
 }
 
-// Takes the answer to `question()`, or makes a move if there's no question. Returns the positions
-// of the explanation that it finds, if any.
-pub fn Lister.step(edit self, answer: Bool?) -> List<Size>? {
-  require @need() == if answer is none { :work } else { :check }
-  claim moves_made() == Int(answer is none)
+// Returns the positions of the explanation that this step finds, if any, in ascending order.
+pub fn Lister.step(edit self, step: Step) -> List<Size>? {
+  require @need() == step.need()
+  claim moves_made() == Int(step is :move)
   claim @goal() == (old self).goal() and @work_left() < (old self).work_left()
   claim match result {
     some(positions) => @found() == (old self).found() + [positions] and @goal().admits(positions)
@@ -54,23 +53,15 @@ pub fn Lister.step(edit self, answer: Bool?) -> List<Size>? {
 
   claim every check: Check {
     if (old self).agrees_with(check)
-        and (answer is not some(given) or (old self).is_right(given, check)) {
+        and (step is not :answer(given) or (old self).is_right(given, check)) {
       @agrees_with(check)
     }
   }
 
   match edit self {
-    :climber(climber) => {
-      if answer is some(is_consistent) { return climber.answer(is_consistent) }
-      climber.work()
-    }
-    :sorter(sorter) => {
-      is_consistent = answer else return sorter.work()
-      sorter.answer(is_consistent)
-    }
+    :climber(climber) => climber.step(step)
+    :sorter(sorter) => sorter.step(step)
   }
-
-  none
 }
 
 // What it has found is the cheapest, and once it's over, that's all.

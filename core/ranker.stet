@@ -13,7 +13,7 @@ import ./moves { moves_made }
 import ./questions { confirm_below }
 import ./sets { is_ascending, is_below, is_subset, meets }
 import ./sorter { Sorter }
-import ./steps { Need }
+import ./steps { Need, Step }
 import ./turns { Turns }
 
 // The listers that take turns. Each waits until the first has spent so much effort without a find.
@@ -149,11 +149,11 @@ pub spec fn Ranker.is_right(self, is_consistent: Bool, check: Check) -> Bool {
   @listers[@turns.current].is_right(is_consistent, check)
 }
 
-// Takes the answer to `question()`, or makes a move if there's no question. Returns the positions
-// of the explanation to show, if any, in ascending order.
-pub fn Ranker.step(edit self, answer: Bool?) -> List<Size>? {
-  require @need() == if answer is none { :work } else { :check }
-  claim moves_made() == Int(answer is none)
+// Gives the step to the lister whose turn it is. Returns the positions of the explanation to show,
+// if any, in ascending order.
+pub fn Ranker.step(edit self, step: Step) -> List<Size>? {
+  require @need() == step.need()
+  claim moves_made() == Int(step is :move)
   claim @goal == old @goal and @work_left() < (old self).work_left()
   claim if result is some(positions) { positions.all(position => position < @goal.costs.size) }
   claim match result {
@@ -165,19 +165,18 @@ pub fn Ranker.step(edit self, answer: Bool?) -> List<Size>? {
 
   claim every check: Check {
     if (old self).agrees_with(check)
-        and (answer is not some(given) or (old self).is_right(given, check)) {
+        and (step is not :answer(given) or (old self).is_right(given, check)) {
       @agrees_with(check)
     }
   }
 
   turn = @turns.current
-  if answer is none {
-    @turns.charge_move(@listers[turn].effort())
-  } else {
-    @turns.charge_check(@goal.costs.size)
+  match step {
+    :answer(_) => @turns.charge_check(@goal.costs.size)
+    :move => @turns.charge_move(@listers[turn].effort())
   }
 
-  found = @listers[turn].step(answer)
+  found = @listers[turn].step(step)
   if found is not none { @turns.reward_a_find() }
   if @listers[turn].need() != :nothing { @turns.pass() }
 

@@ -29,9 +29,9 @@ fn Run.is_finished(self) -> Bool { @ranker.need() == :nothing }
 fn Run.step(edit self, lister: Size) {
   if @is_finished() { return }
   @ranker.give_turn_to(lister % @ranker.listers.size)
-  var answer: Bool? = none
-  if @ranker.need() == :check { answer = @answers[mask_of(@ranker.question())] }
-  if @ranker.step(answer) is some(positions) {
+  var step = Step.move
+  if @ranker.need() == :check { step = :answer(@answers[mask_of(@ranker.question())]) }
+  if @ranker.step(step) is some(positions) {
     set = mask_of(positions)
     expect @owed.has(set) and @owed.all(other => @cost_of(set) <= @cost_of(other))
     @owed.retain(other => other != set)

@@ -9,7 +9,7 @@ import ./explorer { Explorer, nothing_is_missed, what_is_listed }
 import ./goal { Goal, total_cost }
 import ./meaning { Check, Kind, is_within, price }
 import ./sets { is_ascending, is_below, is_subset }
-import ./steps { Need }
+import ./steps { Need, Step }
 
 pub type Sorter {
   pub readonly goal: Goal,
@@ -45,7 +45,7 @@ data Entry { cost: i128, positions: List<Size> }
 
 fn is_cheaper(a: Entry, b: Entry) -> Bool { a.cost < b.cost }
 
-// The explanations that `work` has returned.
+// The explanations that `step` has returned.
 pub spec fn Sorter.found(self) -> [List<Size>] { @taken }
 
 // Whether all that it has concluded is true of this check.
@@ -68,45 +68,18 @@ pub fn Sorter.new(take goal: Goal, favor: Kind) -> Sorter {
   Sorter { goal, explorer, waiting: Heap(), taken: proof_only([]) }
 }
 
-// Whether to call `question` and `answer` next, or `work`, or nothing since the search is over.
+// Whether the next step is a check or a move, or there's none since the search is over.
 pub fn Sorter.need(self) -> Need {
-  if @has_the_cheapest() { :work } else { @explorer.need() }
+  if @has_the_cheapest() { :move } else { @explorer.need() }
 }
 
 fn Sorter.has_the_cheapest(self) -> Bool {
   @waiting.peek() is some(first) and (first.cost == 0 or @explorer.need() == :nothing)
 }
 
-// About how many positions `work` would look at. The walk passes over most of its sets.
+// About how many positions its next move would look at. The walk passes over most of its sets.
 pub fn Sorter.effort(self) -> F64 {
   if @has_the_cheapest() { 0.0 } else { F64(@goal.costs.size) + @stored / 4.0 }
-}
-
-// Makes one move, which may be to return the positions of the next explanation.
-pub fn Sorter.work(edit self) -> List<Size>? {
-  require @need() == :work
-  claim @work_left() < (old self).work_left()
-  claim match result {
-    some(positions) => @found() == (old self).found() + [positions] and @goal.admits(positions)
-    none => @found() == (old self).found()
-  }
-
-  claim every check: Check {
-    if (old self).agrees_with(check) { @agrees_with(check) }
-  }
-
-  if @has_the_cheapest() { return @take_cheapest() }
-  @explorer.work()
-  none
-}
-
-// This is public so that the claims can count it as a move.
-pub fn Sorter.take_cheapest(edit self) -> List<Size> {
-  require @has_the_cheapest()
-
-  entry = @waiting.pop(is_cheaper) else never
-  @taken = proof_only(@taken + [entry.positions])
-  entry.positions
 }
 
 // The positions of the subset to check, in ascending order.
@@ -126,8 +99,42 @@ pub spec fn Sorter.is_right(self, is_consistent: Bool, check: Check) -> Bool {
   @explorer.is_right(is_consistent, check)
 }
 
+// Returns the positions of the explanation that this step finds, if any, in ascending order.
+pub fn Sorter.step(edit self, step: Step) -> List<Size>? {
+  require @need() == step.need()
+  claim @work_left() < (old self).work_left()
+  claim match result {
+    some(positions) => @found() == (old self).found() + [positions] and @goal.admits(positions)
+    none => @found() == (old self).found()
+  }
+
+  claim every check: Check {
+    if (old self).agrees_with(check)
+        and (step is not :answer(given) or (old self).is_right(given, check)) {
+      @agrees_with(check)
+    }
+  }
+
+  match step {
+    :answer(is_consistent) => @answer(is_consistent)
+    :move if @has_the_cheapest() => return @take_cheapest()
+    :move => @explorer.move()
+  }
+
+  none
+}
+
+// This is public so that the claims can count it as a move.
+pub fn Sorter.take_cheapest(edit self) -> List<Size> {
+  require @has_the_cheapest()
+
+  entry = @waiting.pop(is_cheaper) else never
+  @taken = proof_only(@taken + [entry.positions])
+  entry.positions
+}
+
 // Takes the answer to `question()`.
-pub fn Sorter.answer(edit self, is_consistent: Bool) {
+fn Sorter.answer(edit self, is_consistent: Bool) {
   require @need() == :check
   claim @work_left() < (old self).work_left() and @found() == (old self).found()
   claim every check: Check {

@@ -13,14 +13,16 @@ fn listed(
   )
   var found = List<List<Size>>()
   for _ in 0..max_steps {
-    match sorter.need() {
+    step: Step = match sorter.need() {
       :check => {
         subset = sorter.question()
-        sorter.answer(not clashes.any(clash => clash.all(member => subset.has(member))))
+        :answer(not clashes.any(clash => clash.all(member => subset.has(member))))
       }
-      :work => if sorter.work() is some(positions) { found.push(positions) }
+      :move => :move
       :nothing => break
     }
+
+    if sorter.step(step) is some(positions) { found.push(positions) }
   }
 
   found
