@@ -1,4 +1,5 @@
-// The same for a ranked search, with the rules about costs.
+// Makes the calls that a user would on a ranked search, with any monotone check at all. It states
+// the rules that proved.stet does for a `Search`, and those about costs and about fixing more.
 
 part of proved
 

@@ -221,7 +221,7 @@ fn Climber.answer(edit self, is_consistent: Bool) -> List<Size>? {
 
     return positions
   } else {
-    rest = @best_first(all_but(@frontier.proposal(), @goal.fixed, @goal.costs.size))
+    rest = @in_shrinking_order(all_but(@frontier.proposal(), @goal.fixed, @goal.costs.size))
     prove every check: Check {
       if @agrees_with(check) {
         check.explains(@goal.kind, @frontier.proposed()) != check.explains(@goal.kind.other(), rest)
@@ -247,7 +247,7 @@ fn Climber.answer(edit self, is_consistent: Bool) -> List<Size>? {
 // are heavy, and are in few of the known sets. In their own order, each new set would be much like
 // the last, and some searches would need a hundred times as many. Those that weigh nothing go last,
 // and stay in their own order.
-fn Climber.best_first(self, positions: [Size]) -> List<Size> {
+fn Climber.in_shrinking_order(self, positions: [Size]) -> List<Size> {
   proved require is_distinct(positions) and is_below(positions, @goal.costs.size)
   claim is_distinct(result) and have_same_members(result, positions)
 

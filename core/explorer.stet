@@ -1,4 +1,5 @@
-// The whole search, on the requirements' positions. It never calls the check. It says which subset
+// The unranked search, which lists both kinds of explanation. A `Search` has one, and so does each
+// sorter. It works on the requirements' positions, and never calls the check. It says which subset
 // it wants checked, and changes nothing until it's given the answer.
 //
 // The minimal repairs are the minimal hitting sets of the minimal clashes. So the walk proposes a

@@ -126,6 +126,9 @@ pub fn Sorter.step(edit self, step: Step) -> List<Size>? {
 
 // This is public so that the claims can count it as a move.
 pub fn Sorter.take_cheapest(edit self) -> List<Size> {
+  // This can't be a `proved require`. An importer's proofs would then have to assume that the
+  // claims here return, and `must not panic` accepts no assumptions. Only slow/importer.sh would
+  // notice.
   require @has_the_cheapest()
 
   entry = @waiting.pop(is_cheaper) else never

@@ -94,8 +94,9 @@ test "every monotone check on four, with any marks after any step, gets the righ
   }
 }
 
-// Few searches ever have a repair that ties with the latest in a parked branch. This one does.
-test "so does a mark that rules out nothing, while a tie is parked" {
+// No clash has requirement 8, and the free ones make many repairs tie. So the search that starts
+// again has to tell the ties that were shown from those that are still owed.
+test "so does a mark that rules out nothing, partway through repairs that tie" {
   clashes: List<List<Int>> = [[4, 7], [1, 3], [2, 3, 4], [1, 2], [0, 3, 6]]
   answers = avoiding(clashes.map(clash => mask_of(clash)), 9)
   repairs = repairs_of(9, answers)

@@ -1,5 +1,8 @@
-// Callers rely on the order of a search that has nothing fixed, and on the subsets that it checks.
-// These were recorded before requirements could be fixed.
+// Compares the checks and explanations of some searches with recordings of them.
+//
+// Callers rely on the order of a `Search` that has nothing fixed, and on the subsets that it
+// checks, so its recordings have to stay as they are. A ranked search's may be made again for a new
+// version. They show that its order doesn't change from run to run, or by accident.
 import conflicts { Kind, RankedSearch, Search }
 import ./model { mask_of, numbers_below }
 
@@ -38,7 +41,6 @@ test "so does one with hundreds of explanations" {
   expect fingerprint(transcript(12, :repair, fits)) == 5550417586915231015
 }
 
-// A ranked search's order may change from one version to the next, but never from run to run.
 fn ranked_transcript(take search: RankedSearch<Int>, is_consistent: fn([Int]) -> Bool) -> Text {
   var events = List<Text>()
   loop {
@@ -51,7 +53,7 @@ fn ranked_transcript(take search: RankedSearch<Int>, is_consistent: fn([Int]) ->
   }
 }
 
-test "a small ranked search asks and lists what it always has" {
+test "a small ranked search asks and lists what was recorded for this version" {
   search = RankedSearch.new(numbers_below(4), :repair, [2, 1, 5, 1])
   expect ranked_transcript(search, suits_a_vegan) == "15 5 0 4 1 14 6 12 8 6 repair=9 11 repair=4"
 }
