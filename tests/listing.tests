@@ -1,3 +1,4 @@
+// Compares unranked searches with trying every subset.
 import conflicts { Kind, Search }
 import ./model { Listing, by_trying_every_subset, mask_of, monotone_tables, numbers_below }
 

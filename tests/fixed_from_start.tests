@@ -1,3 +1,4 @@
+// Unranked searches that have some requirements fixed from the start.
 import conflicts { Kind, Refusal, Search }
 import ./model {
   Listing, by_trying_every_subset, mask_of, members_of, monotone_tables, numbers_below,
