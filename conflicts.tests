@@ -1,3 +1,5 @@
+import ./tests/problems { suits_a_vegan }
+
 fn listed(
   requirements: List<Text>,
   is_consistent: fn([Text]) -> Bool,
@@ -11,10 +13,6 @@ fn listed(
   // A search that has finished stays finished.
   expect search.next(_ => panic("there's nothing left to check")) is none
   lines.sorted()
-}
-
-fn suits_a_vegan(order: [Text]) -> Bool {
-  not (order.has("vegan") and (order.has("cheese") or order.has("ham")))
 }
 
 test "it lists the clashes and the repairs, and leaves out what's innocent" {

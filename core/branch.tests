@@ -1,3 +1,5 @@
+import ./masks { elements }
+
 const path: List<List<Size>> = [[0, 1], [1, 2], [2, 3]]
 
 fn verdict(branch: Branch, limit: i128 = 99) -> Verdict { branch.assess(path, [2, 3, 4, 9], limit) }
@@ -14,10 +16,6 @@ expect verdict(Branch { bound: 9, chosen: [0, 1] }) == :needless(0)
 
 // A set of the numbers below 6, with a bit for each.
 type Mask = Int where 0 <= it < 64
-
-fn elements(mask: Int) -> List<Size> {
-  List.filled_by(6, i => Size(i)).filter(i => (mask >> i) & 1 == 1)
-}
 
 test "no hitting set in a branch is lighter than its bound" (
   family: List<Mask>,

@@ -1,7 +1,8 @@
 // Searches that are small enough to compare with trying every subset never give the other listers
 // a turn. So here the turns are handed out by the test.
 import ./meaning { Kind }
-import /tests/model { by_trying_every_subset, mask_of, members_of, monotone_tables, numbers_below }
+import /tests/model { by_trying_every_subset, mask_of, members_of, monotone_tables }
+import /tests/problems { Member, avoiding_triples }
 
 fn Ranker.give_turn_to(edit self, lister: Size) {
   @turns = Turns.new(List.filled_by(@listers.size, at => if at == lister { 0.0 } else { 1.0 }))
@@ -68,21 +69,20 @@ test "any lister can take over from any other after any step, for every monotone
   }
 }
 
-type Member = Int where 0 <= it < 9
+type OneOfNine = Int where 0 <= it < 9
 type Few = Int where 0 <= it <= 2
 type Turn = Int where 0 <= it < 4
 type Steps = Int where 0 <= it <= 60
-type Action = steps(Turn, Steps) | fix(Member)
+type Action = steps(Turn, Steps) | fix(OneOfNine)
 
 test "they can take any turns, with more fixed along the way" (
-  triples: List<(Member, Member, Member)>,
+  triples: List<(OneOfNine, OneOfNine, OneOfNine)>,
   kind: Kind,
   costs: [Few; 9],
   ceiling: Steps?,
   actions: List<Action>,
 ) {
-  clashes = triples.map(((a, b, c)) => (1 << a) | (1 << b) | (1 << c))
-  answers = numbers_below(512).map(subset => not clashes.any(clash => subset & clash == clash))
+  answers = avoiding_triples(triples.map(((a, b, c)) => (Member(a), Member(b), Member(c))), 9)
   var run = Run.new(kind, costs.map(cost => Int(cost)), ceiling, answers)
   for action in actions {
     match action {

@@ -1,3 +1,5 @@
+import ./masks { elements }
+
 data Outcome { members: List<Size>, questions: Int }
 
 // Shrinks the numbers below `size`, where a subset explains if it has all of some clash.
@@ -14,7 +16,7 @@ fn shrunk(size: Size, clashes: [List<Size>]) -> Outcome {
 
 test "any one clash among eight members is found" {
   for mask in 0..256 {
-    clash = List.filled_by(8, i => Size(i)).filter(i => (mask >> i) & 1 == 1)
+    clash = elements(mask)
     expect shrunk(8, [clash]).members == clash
   }
 }

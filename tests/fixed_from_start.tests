@@ -3,10 +3,7 @@ import conflicts { Kind, Refusal, Search }
 import ./model {
   Listing, by_trying_every_subset, mask_of, members_of, monotone_tables, numbers_below,
 }
-
-fn suits_a_vegan(order: [Str]) -> Bool {
-  not (order.has("vegan") and (order.has("cheese") or order.has("ham")))
-}
+import ./problems { Member, avoiding_triples, suits_a_vegan }
 
 data Unavailable {}
 
@@ -89,15 +86,12 @@ test "any marks and any monotone check on up to four requirements get what every
   }
 }
 
-type Member = Int where 0 <= it < 10
-
 test "so do small clashes that overlap" (
   triples: List<(Member, Member, Member)>,
   marks: [Member; 3],
   favor: Kind,
 ) {
-  clashes = triples.map(((a, b, c)) => (1 << a) | (1 << b) | (1 << c))
-  answers = numbers_below(1024).map(subset => not clashes.any(clash => subset & clash == clash))
+  answers = avoiding_triples(triples)
   fixed = (1 << marks[0]) | (1 << marks[1]) | (1 << marks[2])
   expected = by_trying_every_subset(10, subset => answers[subset], fixed)
   expect by_searching(10, fixed, favor, subset => answers[subset]) == expected

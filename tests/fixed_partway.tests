@@ -1,14 +1,11 @@
 // Small searches for repairs in which more is fixed partway through.
 import conflicts { Kind, RankedSearch }
+import ./problems { suits_a_vegan }
 
 const ham = 0
 const olives = 1
 const vegan = 2
 const cheese = 3
-
-fn suits_a_vegan(order: [Text]) -> Bool {
-  not (order.has("vegan") and (order.has("cheese") or order.has("ham")))
-}
 
 fn meal(
   kind: Kind = :repair,

@@ -2,6 +2,7 @@
 // and with a search that's set up by hand.
 import conflicts { RankedSearch }
 import ./model { by_trying_every_subset, mask_of, members_of, monotone_tables, numbers_below }
+import ./problems { Member, avoiding, avoiding_triples }
 
 data Unavailable {}
 
@@ -68,10 +69,6 @@ fn Run.finish_rightly(edit self, answers: [Bool], repairs: [Int]) {
   while not @is_finished { @step_rightly(answers, repairs) }
 }
 
-fn avoiding(clashes: [Int], size: Size) -> List<Bool> {
-  numbers_below(1 << size).map(subset => not clashes.any(clash => subset & clash == clash))
-}
-
 fn repairs_of(size: Size, answers: [Bool]) -> List<Int> {
   by_trying_every_subset(size, subset => answers[subset]).repairs
 }
@@ -109,7 +106,6 @@ test "so does a mark that rules out nothing, partway through repairs that tie" {
   }
 }
 
-type Member = Int where 0 <= it < 10
 type Steps = Int where 0 <= it <= 60
 type Price = Int where 0 <= it <= 2
 type Action = steps(Steps) | next | failure | fix(Member) | fix_two(Member, Member)
@@ -132,10 +128,6 @@ fn Run.act(edit self, action: Action, answers: [Bool], repairs: [Int]) {
     :fix(i) => @fix(1 << i)
     :fix_two(i, j) => @fix((1 << i) | (1 << j))
   }
-}
-
-fn avoiding_triples(triples: [(Member, Member, Member)]) -> List<Bool> {
-  avoiding(triples.map(((a, b, c)) => (1 << a) | (1 << b) | (1 << c)), 10)
 }
 
 test "so do small clashes that overlap, with marks again and again" (

@@ -1,6 +1,7 @@
 // Compares unranked searches with trying every subset.
 import conflicts { Kind, Search }
 import ./model { Listing, by_trying_every_subset, mask_of, monotone_tables, numbers_below }
+import ./problems { Member, avoiding_triples }
 
 // Runs a search to its end. The lists are sorted, and keep any repeats.
 fn by_searching(size: Size, favor: Kind, is_consistent: fn(Int) -> Bool) -> Listing {
@@ -33,11 +34,9 @@ test "every monotone check on up to five requirements gets what trying every sub
   }
 }
 
-type Member = Int where 0 <= it < 10
-
 test "so do small clashes that overlap" (triples: List<(Member, Member, Member)>) {
-  clashes = triples.map(((a, b, c)) => (1 << a) | (1 << b) | (1 << c))
-  expect_the_right_listing(10, subset => not clashes.any(clash => subset & clash == clash))
+  answers = avoiding_triples(triples)
+  expect_the_right_listing(10, subset => answers[subset])
 }
 
 test "so do subsets that have to fit in a budget" (costs: [u8; 10], percent: u8) {

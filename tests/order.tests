@@ -5,6 +5,7 @@
 // version. They show that its order doesn't change from run to run, or by accident.
 import conflicts { Kind, RankedSearch, Search }
 import ./model { mask_of, numbers_below }
+import ./problems { suits_a_vegan }
 
 // Each subset that's checked and each explanation, in turn, with a bit for each member.
 fn transcript(size: Size, favor: Kind, is_consistent: fn([Int]) -> Bool) -> Text {
@@ -25,12 +26,15 @@ fn fingerprint(text: Str) -> u64 {
   hash
 }
 
-fn suits_a_vegan(order: [Int]) -> Bool { not (order.has(2) and (order.has(0) or order.has(3))) }
+fn is_a_vegan_meal(positions: [Int]) -> Bool {
+  menu = ["ham", "olives", "vegan", "cheese"]
+  suits_a_vegan(positions.map(position => menu[position]))
+}
 
 test "a small search asks and lists what it always has" {
-  expect transcript(4, :clash, suits_a_vegan)
+  expect transcript(4, :clash, is_a_vegan_meal)
     == "15 3 7 5 4 clash=5 11 repair=4 14 6 10 12 clash=12 6 repair=9"
-  expect transcript(4, :repair, suits_a_vegan)
+  expect transcript(4, :repair, is_a_vegan_meal)
     == "0 12 8 10 11 repair=4 4 12 6 7 repair=9 12 clash=12 5 clash=5"
 }
 
@@ -55,7 +59,7 @@ fn ranked_transcript(take search: RankedSearch<Int>, is_consistent: fn([Int]) ->
 
 test "a small ranked search asks and lists what was recorded for this version" {
   search = RankedSearch.new(numbers_below(4), :repair, [2, 1, 5, 1])
-  expect ranked_transcript(search, suits_a_vegan) == "15 5 0 4 1 14 6 12 8 6 repair=9 11 repair=4"
+  expect ranked_transcript(search, is_a_vegan_meal) == "15 5 0 4 1 14 6 12 8 6 repair=9 11 repair=4"
 }
 
 fn ranked_fingerprint(kind: Kind, ceiling: i128? = none, fixed: [Int] = []) -> u64 {

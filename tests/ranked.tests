@@ -1,11 +1,8 @@
 // Small ranked searches, and what they refuse.
 import conflicts { Kind, RankedSearch }
+import ./problems { suits_a_vegan }
 
 data Unavailable {}
-
-fn suits_a_vegan(order: [Str]) -> Bool {
-  not (order.has("vegan") and (order.has("cheese") or order.has("ham")))
-}
 
 // All that's shown before the search finishes. It has to be the same with a budget of one step and
 // a check that fails on every third call.

@@ -1,6 +1,7 @@
 // Compares ranked searches with trying every subset.
 import conflicts { Kind, RankedSearch }
 import ./model { by_trying_every_subset, mask_of, members_of, monotone_tables, numbers_below }
+import ./problems { Member, avoiding_triples }
 
 data Request { kind: Kind, costs: List<Int>, ceiling: Int? = none, fixed: Int = 0 }
 
@@ -59,8 +60,6 @@ test "so does every one on four, with any marks and any ceiling" {
   }
 }
 
-type Member = Int where 0 <= it < 10
-
 // Few values make ties common, and the largest is the most that's allowed.
 table Price | cost: Int {
   free      | 0
@@ -86,8 +85,7 @@ fn Draw.request(self) -> Request {
 }
 
 test "so do small clashes that overlap" (triples: List<(Member, Member, Member)>, draw: Draw) {
-  clashes = triples.map(((a, b, c)) => (1 << a) | (1 << b) | (1 << c))
-  answers = numbers_below(1024).map(subset => not clashes.any(clash => subset & clash == clash))
+  answers = avoiding_triples(triples)
   expect_the_right_listing(draw.request(), answers)
 }
 
