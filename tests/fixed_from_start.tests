@@ -1,38 +1,16 @@
 // Unranked searches that have some requirements fixed from the start.
 import conflicts { Kind, Refusal, Search }
+import ./either { listed_twice }
 import ./model {
   Listing, by_trying_every_subset, mask_of, members_of, monotone_tables, numbers_below,
 }
 import ./problems { Member, avoiding_triples, suits_a_vegan }
 
-data Unavailable {}
-
-// All that's shown before the search finishes. It has to come in the same order with a budget of
-// one step and a check that fails on every third call.
 fn listed(fixed: [Int], favor: Kind) -> List<Text> {
-  var search = Search.with_fixed(["ham", "olives", "vegan", "cheese"], fixed, favor)
-  var troubled = copy search, calls = 0, lines = List<Text>()
-  loop {
-    progress = troubled.next_within(1, order => {
-      calls += 1
-      if calls % 3 == 0 { fail Unavailable {} }
-      suits_a_vegan(order)
-    }) catch Unavailable(_) {
-      continue
-    }
-
-    match progress {
-      :found(found) => {
-        expect search.next(suits_a_vegan) == found
-        lines.push("{found.kind.name} {found.members.join("+")} at {found.positions}")
-      }
-      :paused => {}
-      :finished => break
-    }
-  }
-
-  expect search.next(suits_a_vegan) is none
-  lines.sorted()
+  search = Search.with_fixed(["ham", "olives", "vegan", "cheese"], fixed, favor)
+  listed_twice(:unranked(search), suits_a_vegan)
+    .map(found => "{found.kind.name} {found.members.join("+")} at {found.positions}")
+    .sorted()
 }
 
 test "what's fixed is never blamed or dropped" {

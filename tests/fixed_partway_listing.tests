@@ -1,10 +1,9 @@
 // Fixes requirements at every point of a search, and compares what follows with trying every subset
 // and with a search that's set up by hand.
 import conflicts { RankedSearch }
+import ./either { Unavailable }
 import ./model { by_trying_every_subset, mask_of, members_of, monotone_tables, numbers_below }
 import ./problems { Member, avoiding, avoiding_triples }
-
-data Unavailable {}
 
 // A search, and what its caller knows of it. Each set has a bit for each member.
 data Run {

@@ -4,12 +4,13 @@
 // checks, so its recordings have to stay as they are. A ranked search's may be made again for a new
 // version. They show that its order doesn't change from run to run, or by accident.
 import conflicts { Kind, RankedSearch, Search }
+import ./either { Either }
 import ./model { mask_of, numbers_below }
 import ./problems { suits_a_vegan }
 
 // Each subset that's checked and each explanation, in turn, with a bit for each member.
-fn transcript(size: Size, favor: Kind, is_consistent: fn([Int]) -> Bool) -> Text {
-  var search = Search.new(numbers_below(size), favor), events = List<Text>()
+fn transcript(take search: Either<Int>, is_consistent: fn([Int]) -> Bool) -> Text {
+  var events = List<Text>()
   loop {
     found = search.next(subset => {
       events.push("{mask_of(subset)}")
@@ -18,6 +19,10 @@ fn transcript(size: Size, favor: Kind, is_consistent: fn([Int]) -> Bool) -> Text
 
     events.push("{found.kind.name}={mask_of(found.positions)}")
   }
+}
+
+fn unranked(size: Size, favor: Kind) -> Either<Int> {
+  :unranked(Search.new(numbers_below(size), favor))
 }
 
 fn fingerprint(text: Str) -> u64 {
@@ -32,41 +37,29 @@ fn is_a_vegan_meal(positions: [Int]) -> Bool {
 }
 
 test "a small search asks and lists what it always has" {
-  expect transcript(4, :clash, is_a_vegan_meal)
+  expect transcript(unranked(4, :clash), is_a_vegan_meal)
     == "15 3 7 5 4 clash=5 11 repair=4 14 6 10 12 clash=12 6 repair=9"
-  expect transcript(4, :repair, is_a_vegan_meal)
+  expect transcript(unranked(4, :repair), is_a_vegan_meal)
     == "0 12 8 10 11 repair=4 4 12 6 7 repair=9 12 clash=12 5 clash=5"
 }
 
 fn fits(subset: [Int]) -> Bool { subset.sum(i => 1 + i * 7 % 11) <= 25 }
 
 test "so does one with hundreds of explanations" {
-  expect fingerprint(transcript(12, :clash, fits)) == 1633250852231503649
-  expect fingerprint(transcript(12, :repair, fits)) == 5550417586915231015
-}
-
-fn ranked_transcript(take search: RankedSearch<Int>, is_consistent: fn([Int]) -> Bool) -> Text {
-  var events = List<Text>()
-  loop {
-    found = search.next(subset => {
-      events.push("{mask_of(subset)}")
-      is_consistent(subset)
-    }) else return events.join(" ")
-
-    events.push("{found.kind.name}={mask_of(found.positions)}")
-  }
+  expect fingerprint(transcript(unranked(12, :clash), fits)) == 1633250852231503649
+  expect fingerprint(transcript(unranked(12, :repair), fits)) == 5550417586915231015
 }
 
 test "a small ranked search asks and lists what was recorded for this version" {
   search = RankedSearch.new(numbers_below(4), :repair, [2, 1, 5, 1])
-  expect ranked_transcript(search, is_a_vegan_meal) == "15 5 0 4 1 14 6 12 8 6 repair=9 11 repair=4"
+  expect transcript(:ranked(search), is_a_vegan_meal)
+    == "15 5 0 4 1 14 6 12 8 6 repair=9 11 repair=4"
 }
 
 fn ranked_fingerprint(kind: Kind, ceiling: i128? = none, fixed: [Int] = []) -> u64 {
   costs = numbers_below(12).map(i => i % 4)
-  fingerprint(
-    ranked_transcript(RankedSearch.new(numbers_below(12), kind, costs, ceiling, fixed), fits)
-  )
+  search = RankedSearch.new(numbers_below(12), kind, costs, ceiling, fixed)
+  fingerprint(transcript(:ranked(search), fits))
 }
 
 expect ranked_fingerprint(:clash) == 1290508518485213612

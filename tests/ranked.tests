@@ -1,40 +1,19 @@
 // Small ranked searches, and what they refuse.
 import conflicts { Kind, RankedSearch }
+import ./either { listed_twice }
 import ./problems { suits_a_vegan }
 
-data Unavailable {}
-
-// All that's shown before the search finishes. It has to be the same with a budget of one step and
-// a check that fails on every third call.
 fn listed(
   kind: Kind,
   costs: [Int]? = none,
   ceiling: i128? = none,
   fixed: [Int] = [],
 ) -> List<Text> {
-  var search = RankedSearch.new(["ham", "olives", "vegan", "cheese"], kind, costs, ceiling, fixed)
-  var troubled = copy search, calls = 0, lines = List<Text>()
-  loop {
-    progress = troubled.next_within(1, order => {
-      calls += 1
-      if calls % 3 == 0 { fail Unavailable {} }
-      suits_a_vegan(order)
-    }) catch Unavailable(_) {
-      continue
-    }
-
-    match progress {
-      :found(found) => {
-        expect search.next(suits_a_vegan) == found and found.kind == kind
-        lines.push("{found.members.join("+")} {found.positions} at {found.cost}")
-      }
-      :paused => {}
-      :finished => break
-    }
-  }
-
-  expect search.next(suits_a_vegan) is none
-  lines
+  search = RankedSearch.new(["ham", "olives", "vegan", "cheese"], kind, costs, ceiling, fixed)
+  listed_twice(:ranked(search), suits_a_vegan).map(found => {
+    expect found.kind == kind
+    "{found.members.join("+")} {found.positions} at {found.cost else panic("there's no cost")}"
+  })
 }
 
 test "the cheapest come first" {
