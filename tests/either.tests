@@ -47,6 +47,16 @@ pub fn Either.next_within<T: Copy, E>(
   }
 }
 
+// Calls `next_within` if there's a budget, and otherwise `next`.
+pub fn Either.make_call<T: Copy, E>(
+  edit self,
+  budget: Size?,
+  check: fn([T]) -> Bool fails E,
+) -> Outcome<T> fails E {
+  if budget is some(steps) { return @next_within(steps, check) }
+  if @next(check) is some(found) { :found(found) } else { :finished }
+}
+
 // All that's shown before the search finishes. It has to come in the same order with a budget of
 // one step and a check that fails on every third call.
 pub fn listed_twice<T: Copy + Equal>(
