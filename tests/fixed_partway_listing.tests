@@ -2,37 +2,33 @@
 // and with a search that's set up by hand.
 import conflicts { RankedSearch }
 import ./either { Unavailable }
+import ./ledger { Ledger, Request }
 import ./model { by_trying_every_subset, mask_of, members_of, monotone_tables, numbers_below }
 import ./problems { Member, avoiding, avoiding_triples }
 
-// A search, and what its caller knows of it. Each set has a bit for each member.
+// A search for repairs, and what its caller knows of it. Each set has a bit for each member.
 data Run {
   search: RankedSearch<Int>,
-  costs: List<Int>,
-  ceiling: Int?,
-  fixed: Int,
-  shown: List<Int> = [],
+  ledger: Ledger,
   asked: List<Int> = [],
   is_finished: Bool = false,
 }
 
 fn Run.new(take costs: List<Int>, ceiling: Int? = none, fixed: Int = 0) -> Run {
-  marks = members_of(fixed, costs.size)
-  search = RankedSearch.new(numbers_below(costs.size), :repair, costs, ceiling, marks)
-  Run { search, costs, ceiling, fixed }
+  request = Request { kind: :repair, costs, ceiling, fixed }
+  Run { search: request.start(), ledger: Ledger { request } }
 }
-
-fn Run.cost_of(self, set: Int) -> Int { members_of(set, @costs.size).sum(i => @costs[i]) }
 
 fn Run.fix(edit self, marks: Int) {
-  @search.fix(members_of(marks, @costs.size).reversed())
-  @fixed = @fixed | marks
+  @search.fix(members_of(marks, @ledger.request.costs.size).reversed())
+  @ledger.fix(marks)
 }
 
-// Whatever the check says, nothing fixed is left out or dropped, and nothing is shown twice.
+// Whatever the check says, nothing fixed is left out of it, and the ledger's rules hold.
 fn Run.step<E>(edit self, is_consistent: fn(Int) -> Bool fails E) -> Int? fails E {
+  request = @ledger.request
   progress = @search.next_within(1, subset => {
-    expect subset == members_of(mask_of(subset) | @fixed, @costs.size)
+    expect subset == members_of(mask_of(subset) | request.fixed, request.costs.size)
     @asked.push(mask_of(subset))
     is_consistent(mask_of(subset))
   })
@@ -41,27 +37,15 @@ fn Run.step<E>(edit self, is_consistent: fn(Int) -> Bool fails E) -> Int? fails 
   @is_finished = progress is :finished
   :found(found) = progress else return none
   set = mask_of(found.members)
-  expect set & @fixed == 0 and not @shown.has(set) and found.cost == @cost_of(set)
-  expect @ceiling is not some(most) or found.cost <= most
-  @shown.push(set)
+  expect found.cost == request.cost_of(set)
+  @ledger.record(set)
   set
 }
 
-// Of the repairs of the original problem, those that are still owed to the caller.
-fn Run.owed(self, repairs: [Int]) -> List<Int> {
-  repairs.filter(
-    set => set & @fixed == 0
-      and not @shown.has(set)
-      and (@ceiling is not some(most) or @cost_of(set) <= most)
-  )
-}
-
+// The repairs are those of the original problem, with nothing fixed.
 fn Run.step_rightly(edit self, answers: [Bool], repairs: [Int]) {
-  if @step(subset => answers[subset]) is some(set) {
-    expect repairs.has(set) and @owed(repairs).all(other => @cost_of(set) <= @cost_of(other))
-  }
-
-  if @is_finished { expect @owed(repairs) == [] }
+  latest = @step(subset => answers[subset])
+  @ledger.audit(repairs, latest, @is_finished)
 }
 
 fn Run.finish_rightly(edit self, answers: [Bool], repairs: [Int]) {
@@ -120,8 +104,8 @@ fn Run.act(edit self, action: Action, answers: [Bool], repairs: [Int]) {
   match action {
     :steps(count) => for _ in 0..count { @step_rightly(answers, repairs) }
     :next => {
-      count = @shown.size
-      while @shown.size == count and not @is_finished { @step_rightly(answers, repairs) }
+      count = @ledger.shown.size
+      while @ledger.shown.size == count and not @is_finished { @step_rightly(answers, repairs) }
     }
     :failure => _ = @search.next(_ => fail Unavailable {}) catch Unavailable(_) { none }
     :fix(i) => @fix(1 << i)
@@ -156,11 +140,11 @@ test "so do 210 repairs that tie, with a mark after every few" (gap: Steps, firs
 
 // The subsets that a search goes on to check, and the repairs that it goes on to show.
 fn what_follows(take run: Run, answers: [Bool]) -> (List<Int>, List<Int>) {
-  shown_before = run.shown.size
+  shown_before = run.ledger.shown.size
   run.asked = []
   while not run.is_finished { _ = run.step(subset => answers[subset]) }
 
-  (run.asked, copy run.shown[shown_before..])
+  (run.asked, copy run.ledger.shown[shown_before..])
 }
 
 test "a new mark costs just the checks of a search by hand, and any other changes nothing" (
@@ -173,16 +157,21 @@ test "a new mark costs just the checks of a search by hand, and any other change
   var run = draw.start()
   for action in draw.actions.first_items(5) { run.act(action, answers, repairs) }
 
+  request = run.ledger.request
   var other = copy run
   other.fix(0)
-  other.fix(run.fixed)
+  other.fix(request.fixed)
   expect other.search.fix([mark, 10]) fails :no_such_position(10)
   expect what_follows(other, answers) == what_follows(run, answers)
 
-  if (run.fixed >> mark) & 1 == 1 or run.search.next_within(0, _ => true) is :finished { return }
+  if (request.fixed >> mark) & 1 == 1 or run.search.next_within(0, _ => true) is :finished {
+    return
+  }
+
   run.fix(1 << mark)
-  (asked, shown) = what_follows(Run.new(run.costs, run.ceiling, run.fixed), answers)
-  expect what_follows(run, answers) == (asked, shown.filter(set => not run.shown.has(set)))
+  by_hand = Run.new(request.costs, request.ceiling, request.fixed | (1 << mark))
+  (asked, shown) = what_follows(by_hand, answers)
+  expect what_follows(run, answers) == (asked, shown.filter(set => not run.ledger.shown.has(set)))
 }
 
 test "a check that contradicts itself still gets no repeats, and nothing fixed or too costly" (

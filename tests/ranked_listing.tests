@@ -1,19 +1,13 @@
 // Compares ranked searches with trying every subset.
-import conflicts { Kind, RankedSearch }
-import ./model { by_trying_every_subset, mask_of, members_of, monotone_tables, numbers_below }
+import conflicts { Kind }
+import ./ledger { Request }
+import ./model { mask_of, members_of, monotone_tables, numbers_below }
 import ./problems { Member, avoiding_triples }
-
-data Request { kind: Kind, costs: List<Int>, ceiling: Int? = none, fixed: Int = 0 }
-
-fn Request.cost_of(self, set: Int) -> Int { members_of(set, @costs.size).sum(i => @costs[i]) }
 
 // Runs a search to its end, and expects each check to get all that's fixed, in the original order.
 fn by_searching(request: Request, is_consistent: fn(Int) -> Bool) -> List<Int> {
   size = request.costs.size
-  fixed = members_of(request.fixed, size)
-  var search =
-    RankedSearch.new(numbers_below(size), request.kind, request.costs, request.ceiling, fixed)
-  var listed = List<Int>()
+  var search = request.start(), listed = List<Int>()
   loop {
     found = search.next(subset => {
       expect subset == members_of(mask_of(subset) | request.fixed, size)
@@ -29,10 +23,7 @@ fn by_searching(request: Request, is_consistent: fn(Int) -> Bool) -> List<Int> {
 }
 
 fn expect_the_right_listing(request: Request, answers: [Bool]) {
-  all = by_trying_every_subset(request.costs.size, subset => answers[subset], request.fixed)
-  of_kind = if request.kind == :clash { all.clashes } else { all.repairs }
-  expected =
-    of_kind.filter(set => request.ceiling is not some(most) or request.cost_of(set) <= most)
+  expected = request.explanations(answers).filter(set => request.admits(set))
   listed = by_searching(request, subset => answers[subset])
   expect listed.sorted() == expected
   expect listed.map(set => request.cost_of(set)).is_sorted()
@@ -107,6 +98,5 @@ test "a check that contradicts itself still gets no repeats, and nothing fixed o
     replies[asked % 32]
   })
 
-  expect Set.of(listed).size == listed.size and listed.all(set => set & request.fixed == 0)
-  expect request.ceiling is not some(most) or listed.all(set => request.cost_of(set) <= most)
+  expect Set.of(listed).size == listed.size and listed.all(set => request.admits(set))
 }
