@@ -1,9 +1,8 @@
 // Unranked searches that have some requirements fixed from the start.
 import conflicts { Kind, Refusal, Search }
 import ./either { listed_twice }
-import ./model {
-  Listing, by_trying_every_subset, mask_of, members_of, monotone_tables, numbers_below,
-}
+import ./listing { by_searching }
+import ./model { by_trying_every_subset, members_of, monotone_tables, numbers_below }
 import ./problems { Member, avoiding_triples, suits_a_vegan }
 
 fn listed(fixed: [Int], favor: Kind) -> List<Text> {
@@ -32,24 +31,9 @@ test "a mark that matches no requirement is refused" {
   expect Search<Int>.with_fixed([], [0]) fails :no_such_position(0)
 }
 
-// Runs a search to its end, and expects each check to get all that's fixed, in the original order.
-fn by_searching(size: Size, fixed: Int, favor: Kind, is_consistent: fn(Int) -> Bool) -> Listing {
-  var search = Search.with_fixed(numbers_below(size), members_of(fixed, size).reversed(), favor)
-  var listing = Listing { clashes: [], repairs: [] }
-  loop {
-    found = search.next(subset => {
-      expect subset == members_of(mask_of(subset) | fixed, size)
-      is_consistent(mask_of(subset))
-    }) else break
-
-    expect found.members == found.positions.map(position => Int(position))
-    match found.kind {
-      :clash => listing.clashes.push(mask_of(found.members))
-      :repair => listing.repairs.push(mask_of(found.members))
-    }
-  }
-
-  Listing { clashes: listing.clashes.sorted(), repairs: listing.repairs.sorted() }
+// The marks are given in descending order.
+fn start(size: Size, fixed: Int, favor: Kind) -> Search<Int> {
+  Search.with_fixed(numbers_below(size), members_of(fixed, size).reversed(), favor)
 }
 
 test "any marks and any monotone check on up to four requirements get what every subset gives" {
@@ -58,7 +42,7 @@ test "any marks and any monotone check on up to four requirements get what every
     for answers in monotone_tables(size) {
       for fixed in 0..1 << size {
         expected = by_trying_every_subset(size, subset => answers[subset], fixed)
-        expect by_searching(size, fixed, favor, subset => answers[subset]) == expected
+        expect by_searching(start(size, fixed, favor), fixed, subset => answers[subset]) == expected
       }
     }
   }
@@ -72,7 +56,7 @@ test "so do small clashes that overlap" (
   answers = avoiding_triples(triples)
   fixed = (1 << marks[0]) | (1 << marks[1]) | (1 << marks[2])
   expected = by_trying_every_subset(10, subset => answers[subset], fixed)
-  expect by_searching(10, fixed, favor, subset => answers[subset]) == expected
+  expect by_searching(start(10, fixed, favor), fixed, subset => answers[subset]) == expected
 }
 
 test "even a check that contradicts itself can't get what's fixed blamed or left out" (
@@ -81,7 +65,7 @@ test "even a check that contradicts itself can't get what's fixed blamed or left
   favor: Kind,
 ) {
   var asked = 0
-  listing = by_searching(8, fixed, favor, _ => {
+  listing = by_searching(start(8, fixed, favor), fixed, _ => {
     asked += 1
     replies[asked % 32]
   })

@@ -1,13 +1,26 @@
 // Compares unranked searches with trying every subset.
 import conflicts { Kind, Search }
-import ./model { Listing, by_trying_every_subset, mask_of, monotone_tables, numbers_below }
+import ./model {
+  Listing, by_trying_every_subset, mask_of, members_of, monotone_tables, numbers_below,
+}
 import ./problems { Member, avoiding_triples }
 
-// Runs a search to its end. The lists are sorted, and keep any repeats.
-fn by_searching(size: Size, favor: Kind, is_consistent: fn(Int) -> Bool) -> Listing {
-  var search = Search.new(numbers_below(size), favor)
+// Runs a search of the numbers from 0 to its end, and expects each check to get all that's fixed,
+// in the original order. The lists are sorted, and keep any repeats.
+pub fn by_searching(
+  take search: Search<Int>,
+  fixed: Int,
+  is_consistent: fn(Int) -> Bool,
+) -> Listing {
+  size = search.requirements.size
   var listing = Listing { clashes: [], repairs: [] }
-  while search.next(subset => is_consistent(mask_of(subset))) is some(found) {
+  loop {
+    found = search.next(subset => {
+      expect subset == members_of(mask_of(subset) | fixed, size)
+      is_consistent(mask_of(subset))
+    }) else break
+
+    expect found.members == found.positions.map(position => Int(position))
     match found.kind {
       :clash => listing.clashes.push(mask_of(found.members))
       :repair => listing.repairs.push(mask_of(found.members))
@@ -20,7 +33,7 @@ fn by_searching(size: Size, favor: Kind, is_consistent: fn(Int) -> Bool) -> List
 fn expect_the_right_listing(size: Size, is_consistent: fn(Int) -> Bool) {
   expected = by_trying_every_subset(size, is_consistent)
   for favor in Kind.all {
-    listing = by_searching(size, favor, is_consistent)
+    listing = by_searching(Search.new(numbers_below(size), favor), 0, is_consistent)
     expect listing == expected
     expect listing.repairs.all(repair => listing.clashes.all(clash => repair & clash != 0))
   }
@@ -49,7 +62,7 @@ test "so do subsets that have to fit in a budget" (costs: [u8; 10], percent: u8)
 test "a check that isn't monotone still lets the search end, with no repeats" (
   answers: [Bool; 64],
 ) {
-  listing = by_searching(6, each(Kind.all), subset => answers[subset])
+  listing = by_searching(Search.new(numbers_below(6), each(Kind.all)), 0, subset => answers[subset])
   expect Set.of(listing.clashes).size == listing.clashes.size
   expect Set.of(listing.repairs).size == listing.repairs.size
 }
