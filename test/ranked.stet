@@ -4,65 +4,10 @@
 import conflicts { Kind, RankedExplanation, RankedSearch }
 import random
 import ./jobs/rows { a_long_list }
+import ./jobs/runner { Limits, carry_on, confirm, costs_of, max_steps, numbers_below, run }
 
-data WrongAnswer { search: Text }
-data TooSlow { search: Text }
 data TooManyChecks { search: Text }
 data Unavailable {}
-
-// Lists `count` explanations, or all that there are if that's fewer. No step may take a second.
-fn run(
-  name: Str,
-  take search: RankedSearch<Int>,
-  count: Size,
-  max_steps: Size,
-  is_consistent: fn([Int]) -> Bool,
-) -> List<RankedExplanation<Int>> {
-  carry_on(name, edit search, count, max_steps, is_consistent)
-}
-
-// The same, for a search that's used again.
-fn carry_on(
-  name: Str,
-  edit search: RankedSearch<Int>,
-  count: Size,
-  max_steps: Size,
-  is_consistent: fn([Int]) -> Bool,
-  max_time: Duration = 10s,
-) -> List<RankedExplanation<Int>> {
-  start = Clock.monotonic()
-  var listed = List<RankedExplanation<Int>>(), steps = 0
-  while listed.size < count {
-    called = Clock.monotonic()
-    match search.next_within(1, is_consistent) {
-      :found(found) => listed.push(found)
-      :paused => {}
-      :finished => break
-    }
-
-    steps += 1
-    now = Clock.monotonic()
-    if steps > max_steps or now - start > max_time or now - called > 1s {
-      fail TooSlow { search: name }
-    }
-  }
-
-  took = Clock.monotonic() - start
-  Console.print("{name}: {listed.size} listed, {steps} steps, {took}")
-  if Set.of(listed.map(found => found.members)).size != listed.size {
-    fail WrongAnswer { search: name }
-  }
-
-  listed
-}
-
-fn confirm(name: Str, is_right: Bool) {
-  if not is_right { fail WrongAnswer { search: name } }
-}
-
-fn costs_of(listed: [RankedExplanation<Int>]) -> List<Int> { listed.map(found => Int(found.cost)) }
-
-fn numbers_below(size: Size) -> List<Int> { List.filled_by(size, i => i) }
 
 fn start_of(booking: Int) -> Int { 24 * (booking % 5) + 8 + 7 * (booking % 11) % 11 }
 
@@ -84,7 +29,8 @@ fn fit_three_rooms(bookings: [Int]) -> Bool { fit_the_rooms(bookings, 3) }
 fn timetable() {
   bookings = numbers_below(100)
   costs = bookings.map(booking => 1 + booking % 7)
-  repairs = run("repairs", RankedSearch.new(bookings, :repair, costs), 4, 5000, fit_three_rooms)
+  repairs =
+    run("repairs", RankedSearch.new(bookings, :repair, costs), 4, max_steps(5000), fit_three_rooms)
   confirm(
     "repairs",
     costs_of(repairs) == [38, 39, 39, 40]
@@ -93,7 +39,7 @@ fn timetable() {
   )
 
   search = RankedSearch.new(bookings, :clash, ceiling: 4)
-  clashes = run("collisions", search, 100, 80_000, fit_three_rooms)
+  clashes = run("collisions", search, 100, max_steps(80_000), fit_three_rooms)
   confirm("collisions", costs_of(clashes) == List.filled(69, 4))
   confirm(
     "collisions",
@@ -108,7 +54,8 @@ fn timetable() {
       size = if kind == :clash { 4 } else { 16 }
       confirm(
         name,
-        costs_of(run(name, tied, 4, 20_000, fit_three_rooms)) == List.filled(4, size * cost),
+        costs_of(run(name, tied, 4, max_steps(20_000), fit_three_rooms))
+          == List.filled(4, size * cost),
       )
     }
   }
@@ -117,12 +64,12 @@ fn timetable() {
 fn fixing_bookings() {
   bookings = numbers_below(100)
   var search = RankedSearch.new(bookings, :repair, bookings.map(booking => 1 + booking % 7))
-  first = carry_on("before fixing", edit search, 1, 2500, fit_three_rooms)
+  first = carry_on("before fixing", edit search, 1, max_steps(2500), fit_three_rooms)
   confirm("before fixing", costs_of(first) == [38])
 
   var all_at_once = copy search
   all_at_once.fix(first[0].positions)
-  repairs = run("fixing twenty", all_at_once, 4, 4000, fit_three_rooms)
+  repairs = run("fixing twenty", all_at_once, 4, max_steps(4000), fit_three_rooms)
   confirm(
     "fixing twenty",
     costs_of(repairs) == [93, 94, 94, 94]
@@ -131,10 +78,10 @@ fn fixing_bookings() {
   )
 
   search.fix([28])
-  second = carry_on("fixing 28", edit search, 1, 3000, fit_three_rooms)
+  second = carry_on("fixing 28", edit search, 1, max_steps(3000), fit_three_rooms)
   confirm("fixing 28", costs_of(second) == [42] and not second[0].members.has(28))
   search.fix([49])
-  later = run("fixing 49", search, 4, 5000, fit_three_rooms)
+  later = run("fixing 49", search, 4, max_steps(5000), fit_three_rooms)
   confirm("fixing 49", costs_of(later) == [46, 47, 47, 47])
   confirm("fixing 49", later.all(found => not found.members.any(i => i == 28 or i == 49)))
 }
@@ -143,11 +90,12 @@ fn fixing_bookings() {
 fn fixing_after_a_long_listing() {
   bookings = numbers_below(100)
   var search = RankedSearch.new(bookings, :repair, bookings.map(booking => 1 + booking % 7))
-  seen = carry_on("a long listing", edit search, 100_000, 3_000_000, fit_three_rooms, 30s)
+  limits = Limits { steps: 3_000_000, time: 30s }
+  seen = carry_on("a long listing", edit search, 100_000, limits, fit_three_rooms)
   confirm("a long listing", costs_of(seen)[92_513..] == [50] + List.filled(7486, 51))
 
   search.fix([0])
-  later = carry_on("fixing after it", edit search, 1, 3_000_000, fit_three_rooms, 30s)
+  later = carry_on("fixing after it", edit search, 1, limits, fit_three_rooms)
   confirm("fixing after it", costs_of(later) == [51] and not later[0].members.has(0))
   confirm("fixing after it", not seen.has(later[0]))
 }
@@ -168,12 +116,12 @@ fn suit_their_groups(requirements: [Int]) -> Bool {
 // A search that carried on with the clashes of three would be lost among the groups.
 fn fixing_what_shrinks_the_clashes() {
   var search = RankedSearch.new(numbers_below(121), :repair)
-  first = carry_on("30 groups", edit search, 1, 4000, suit_their_groups)
+  first = carry_on("30 groups", edit search, 1, max_steps(4000), suit_their_groups)
   confirm("30 groups", costs_of(first) == [31])
   search.fix([120])
   confirm(
     "30 groups",
-    costs_of(run("30 stricter groups", search, 1, 8000, suit_their_groups)) == [60],
+    costs_of(run("30 stricter groups", search, 1, max_steps(8000), suit_their_groups)) == [60],
   )
 }
 
@@ -185,12 +133,12 @@ fn have_own_slots(bookings: [Int], per_slot: SlotSize) -> Bool {
 
 fn slots() {
   search = RankedSearch.new(numbers_below(198), :clash, ceiling: 2)
-  pairs = run("66 slots", search, 999, 180_000, bookings => have_own_slots(bookings, 3))
+  pairs = run("66 slots", search, 999, max_steps(180_000), bookings => have_own_slots(bookings, 3))
   confirm("66 slots", costs_of(pairs) == List.filled(198, 2))
   confirm("66 slots", pairs.all(found => found.members is [a, b] and a / 3 == b / 3))
 
   tied = RankedSearch.new(numbers_below(200), :repair)
-  repairs = run("2^100 ties", tied, 10, 20_000, bookings => have_own_slots(bookings, 2))
+  repairs = run("2^100 ties", tied, 10, max_steps(20_000), bookings => have_own_slots(bookings, 2))
   confirm("2^100 ties", costs_of(repairs) == List.filled(10, 100))
 }
 
@@ -199,7 +147,8 @@ fn fixing_among_ties() {
   var search = RankedSearch.new(numbers_below(200), :repair), shown = Set<List<Int>>()
   for round in 0..5 {
     name = "2^100 ties, with {round} fixed"
-    repairs = carry_on(name, edit search, 1000, 90_000, bookings => have_own_slots(bookings, 2))
+    repairs =
+      carry_on(name, edit search, 1000, max_steps(90_000), bookings => have_own_slots(bookings, 2))
     confirm(name, costs_of(repairs) == List.filled(1000, 100))
     confirm(name, repairs.all(found => shown.add(found.members)))
     kept = numbers_below(200).filter(booking => not shown.any(repair => repair.has(booking)))
@@ -217,7 +166,7 @@ fn a_million() {
   for kind in Kind.all {
     name = "each {kind.name} in a million"
     search = RankedSearch.new(numbers_below(size), kind, costs, fixed: numbers_below(500_000))
-    listed = run(name, search, 9, 150, leaves_one_out)
+    listed = run(name, search, 9, max_steps(150), leaves_one_out)
     expected: List<Int> = if kind == :clash { [1_998_500_000] } else { [999_100_000, 999_400_000] }
     confirm(name, costs_of(listed) == expected)
   }
@@ -226,11 +175,11 @@ fn a_million() {
 fn fixing_a_million() {
   size = 1_000_000
   var search = RankedSearch.new(numbers_below(size), :repair)
-  first = carry_on("a million", edit search, 1, 150, leaves_one_out)
+  first = carry_on("a million", edit search, 1, max_steps(150), leaves_one_out)
   confirm("a million", first.size == 1)
   spared = if first[0].members == [7] { 600_000 } else { 7 }
   search.fix(numbers_below(size).filter(i => i != spared and not first[0].members.has(i)))
-  later = run("fixing all but two of a million", search, 9, 150, leaves_one_out)
+  later = run("fixing all but two of a million", search, 9, max_steps(150), leaves_one_out)
   confirm("fixing all but two of a million", later is [found] and found.members == [spared])
 }
 
@@ -242,8 +191,10 @@ fn lack_some_of_each(pins: [Int]) -> Bool {
 
 fn two_versions() {
   pins = numbers_below(60)
-  repairs = run("two repairs", RankedSearch.new(pins, :repair), 9, 700_000, want_one_version)
-  clashes = run("two clashes", RankedSearch.new(pins, :clash), 9, 700_000, lack_some_of_each)
+  repairs =
+    run("two repairs", RankedSearch.new(pins, :repair), 9, max_steps(700_000), want_one_version)
+  clashes =
+    run("two clashes", RankedSearch.new(pins, :clash), 9, max_steps(700_000), lack_some_of_each)
   for listed in [repairs, clashes] {
     sets = listed.map(found => found.members).sorted()
     confirm("two versions", sets == [copy pins[..30], copy pins[30..]])
@@ -261,10 +212,16 @@ fn version_of(pin: Int) -> Int {
 fn three_versions() {
   pins = numbers_below(45)
   var checks = 0
-  repairs = run("three versions", RankedSearch.new(pins, :repair), 9, 400_000, subset => {
-    checks += 1
-    subset.all(pin => version_of(pin) == version_of(subset[0]))
-  })
+  repairs = run(
+    "three versions",
+    RankedSearch.new(pins, :repair),
+    9,
+    max_steps(400_000),
+    subset => {
+      checks += 1
+      subset.all(pin => version_of(pin) == version_of(subset[0]))
+    },
+  )
 
   expected = [3, 2, 1].map(kept => pins.filter(pin => version_of(pin) != kept))
   confirm("three versions", repairs.map(found => found.members) == expected)
@@ -308,29 +265,35 @@ const repair_counts: List<Size> = [14, 24, 22, 20, 18, 16, 14, 12, 10, 8, 6, 5]
 
 fn a_network() {
   links = network_links()
-  repairs =
-    run("a network", RankedSearch.new(links, :repair), 999, 2_000_000, keep_the_corners_apart)
+  repairs = run(
+    "a network",
+    RankedSearch.new(links, :repair),
+    999,
+    max_steps(2_000_000),
+    keep_the_corners_apart,
+  )
   confirm("a network", costs_of(repairs) == rising_costs(2, repair_counts))
 
   search = RankedSearch.new(links, :clash)
-  paths = run("paths in a network", search, 9999, 3_500_000, keep_the_corners_apart)
+  paths = run("paths in a network", search, 9999, max_steps(3_500_000), keep_the_corners_apart)
   confirm("paths in a network", paths.size == 4096 and costs_of(paths).is_sorted())
 }
 
 fn a_network_with_a_ceiling() {
   name = "a network with a ceiling"
   search = RankedSearch.new(network_links(), :repair, ceiling: 11)
-  repairs = run(name, search, 999, 2_000_000, keep_the_corners_apart)
+  repairs = run(name, search, 999, max_steps(2_000_000), keep_the_corners_apart)
   confirm(name, repairs.size == 158 and costs_of(repairs) == rising_costs(2, repair_counts[..10]))
 }
 
 fn fixing_a_link() {
   var search = RankedSearch.new(network_links(), :repair)
-  first = carry_on("before fixing a link", edit search, 150, 2_000_000, keep_the_corners_apart)
+  first =
+    carry_on("before fixing a link", edit search, 150, max_steps(2_000_000), keep_the_corners_apart)
   confirm("before fixing a link", costs_of(first) == rising_costs(2, repair_counts[..9]))
 
   search.fix([0])
-  later = run("fixing a link", search, 999, 2_000_000, keep_the_corners_apart)
+  later = run("fixing a link", search, 999, max_steps(2_000_000), keep_the_corners_apart)
   confirm("fixing a link", costs_of(later) == rising_costs(11, [7, 5, 3]))
   confirm("fixing a link", not later.any(found => found.positions.has(0)))
 }
@@ -339,7 +302,7 @@ fn free_repairs() {
   bookings = numbers_below(198)
   costs = bookings.map(booking => if booking % 10 == 0 { 5 } else { 0 })
   search = RankedSearch.new(bookings, :repair, costs, ceiling: 0)
-  repairs = run("free repairs", search, 4, 200_000, subset => have_own_slots(subset, 3))
+  repairs = run("free repairs", search, 4, max_steps(200_000), subset => have_own_slots(subset, 3))
   confirm("free repairs", costs_of(repairs) == [0, 0, 0, 0])
   for found in repairs {
     confirm("free repairs", found.members.map(i => i / 3) == numbers_below(132).map(i => i / 2))
@@ -348,7 +311,8 @@ fn free_repairs() {
 
   timetable = numbers_below(100)
   all_free = RankedSearch.new(timetable, :repair, List.filled(100, 0))
-  moves = run("two rooms for free", all_free, 4, 120_000, subset => fit_the_rooms(subset, 2))
+  moves =
+    run("two rooms for free", all_free, 4, max_steps(120_000), subset => fit_the_rooms(subset, 2))
   confirm("two rooms for free", costs_of(moves) == [0, 0, 0, 0])
   for found in moves {
     kept = timetable.filter(booking => not found.members.has(booking))
@@ -405,7 +369,7 @@ fn interrupt(
   is_consistent: fn([Int]) -> Bool,
 ) {
   var asked = List<List<Int>>()
-  expected = run(name, search, count, 1_000_000, subset => {
+  expected = run(name, search, count, max_steps(1_000_000), subset => {
     asked.push(copy subset)
     is_consistent(subset)
   })

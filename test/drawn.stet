@@ -1,15 +1,11 @@
-// Draws jobs that a caller could also do by hand, and expects a ranked search to keep up with that.
-import conflicts { Kind, RankedExplanation, RankedSearch, Search }
+// Draws jobs at random that a caller could also do some plainer way, and expects a ranked search to
+// keep up with that.
+import conflicts { Kind, RankedSearch, Search }
 import random { Rng }
+import ./jobs/rows { find_the_only_repair }
+import ./jobs/runner { Limits, TooSlow, confirm, numbers_below, run }
 
-data WrongAnswer { job: Text }
-data TooSlow { job: Text }
-
-fn confirm(job: Str, is_right: Bool) {
-  if not is_right { fail WrongAnswer { job } }
-}
-
-fn numbers_below(size: Size) -> List<Int> { List.filled_by(size, i => i) }
+const twenty_seconds = Limits { time: 20s, budget: 100, time_per_call: 20s }
 
 // There's nothing to rank, so costs mustn't add much to the time that the checks take.
 fn long_lists(edit rng: Rng) {
@@ -17,30 +13,13 @@ fn long_lists(edit rng: Rng) {
     rows = numbers_below(20_000 + rng.below(20_000))
     job = "{rows.size} rows that cost up to {highest_cost}"
     is_bad = rows.map(_ => rng.below(200) == 0)
-    var ranked = RankedSearch.new(rows, :repair, rows.map(_ => 1 + rng.below(highest_cost)))
-    var unranked = Search.new(rows), ranked_time = 0s, unranked_time = 0s
-    var repairs = List<List<Int>>()
-
-    // They take turns, so that a busy machine slows both alike.
-    loop {
-      start = Clock.monotonic()
-      progress = ranked.next_within(1, subset => not subset.any(row => is_bad[row]))
-      middle = Clock.monotonic()
-      other = unranked.next_within(1, subset => not subset.any(row => is_bad[row]))
-      ranked_time += middle - start
-      unranked_time += Clock.monotonic() - middle
-      if progress is :found(found) { repairs.push(found.members) }
-      if progress is :finished and other is :finished { break }
-    }
-
-    Console.print("{job}: {ranked_time} ranked, {unranked_time} unranked")
-    confirm(job, repairs == [rows.filter(row => is_bad[row])])
-    if ranked_time > unranked_time * 5 { fail TooSlow { job } }
+    costs = rows.map(_ => 1 + rng.below(highest_cost))
+    _ = find_the_only_repair(job, costs, row => is_bad[row], slowdown: 5)
   }
 }
 
 // Each booking is the number of its slot, and they're in order.
-fn have_own_slots(bookings: [Int]) -> Bool {
+fn has_no_slot_twice(bookings: [Int]) -> Bool {
   for at in 1..bookings.size {
     if bookings[at - 1] == bookings[at] { return false }
   }
@@ -57,7 +36,7 @@ fn fixing_late(edit rng: Rng) {
     count = 10_000 + rng.below(10_000)
     job = "fixing after {count} repairs, with costs up to {highest_cost}"
     var search = RankedSearch.new(bookings, :repair, costs), seen = Set<List<Size>>()
-    while seen.size < count and search.next(have_own_slots) is some(found) {
+    while seen.size < count and search.next(has_no_slot_twice) is some(found) {
       seen.add(found.positions)
     }
 
@@ -68,9 +47,9 @@ fn fixing_late(edit rng: Rng) {
     var fixed_time = 0s, again_time = 0s
     loop {
       start = Clock.monotonic()
-      progress = search.next_within(1, have_own_slots)
+      progress = search.next_within(1, has_no_slot_twice)
       middle = Clock.monotonic()
-      other = again.next_within(1, have_own_slots)
+      other = again.next_within(1, has_no_slot_twice)
       is_new = other is :found(found) and seen.add(found.positions)
       fixed_time += middle - start
       again_time += Clock.monotonic() - middle
@@ -81,29 +60,6 @@ fn fixing_late(edit rng: Rng) {
     Console.print("{job}: {fixed_time}, and {again_time} by hand")
     if fixed_time > again_time * 3 { fail TooSlow { job } }
   }
-}
-
-// Takes up to `count` explanations, and gives the search twenty seconds.
-fn take_in_time(
-  job: Str,
-  take search: RankedSearch<Int>,
-  count: Size,
-  is_consistent: fn([Int]) -> Bool,
-) -> List<RankedExplanation<Int>> {
-  start = Clock.monotonic()
-  var listed = List<RankedExplanation<Int>>()
-  while listed.size < count {
-    match search.next_within(100, is_consistent) {
-      :found(found) => listed.push(found)
-      :paused => {}
-      :finished => break
-    }
-
-    if Clock.monotonic() - start > 20s { fail TooSlow { job } }
-  }
-
-  Console.print("{job}: {listed.size} listed, {Clock.monotonic() - start}")
-  listed
 }
 
 // If an unranked search lists everything at once, the caller could just sort that.
@@ -122,7 +78,7 @@ fn list_both_ways(
   }
 
   search = RankedSearch.new(numbers_below(costs.size), kind, costs, fixed: fixed)
-  listed = take_in_time(job, search, expected.size + 1, is_consistent)
+  listed = run(job, search, expected.size + 1, twenty_seconds, is_consistent)
   confirm(job, listed.map(found => found.cost).is_sorted())
   confirm(job, listed.map(found => (found.cost, found.positions)).sorted() == expected.sorted())
 }
@@ -149,7 +105,7 @@ fn few_but_large(edit rng: Rng) {
 }
 
 // Whether some slot has lost two of its bookings. The clashes of this check are the repairs of
-// `have_own_slots`.
+// `has_no_slot_twice`.
 fn is_a_slot_short(subset: [Int], bookings: [Int]) -> Bool {
   bookings.any(slot => bookings.count(b => b == slot) - subset.count(b => b == slot) >= 2)
 }
@@ -170,9 +126,9 @@ fn mostly_free(edit rng: Rng) {
       bookings = numbers_below(slots.size).flat_map(slot => List.filled(slots[slot].size, slot))
       search = RankedSearch.new(bookings, kind, slots.flat_map(costs => copy costs))
       job = "each {kind.name} of {bookings.size} bookings, with {percent_dear}% dear"
-      listed = take_in_time(job, search, 20, subset => match kind {
+      listed = run(job, search, 20, twenty_seconds, subset => match kind {
         :clash => is_a_slot_short(subset, bookings)
-        :repair => have_own_slots(subset)
+        :repair => has_no_slot_twice(subset)
       })
 
       cheapest = slots.sum(costs => costs.sum() - (costs.max() else 0))
