@@ -3,25 +3,12 @@
 # panic`. The package's own proofs can't show that this works, since they have only its own callers.
 # It takes a minute or two, so the gate doesn't run it. Run it from the package's folder.
 set -eu
-package=$PWD
-project=$(mktemp -d)
-trap 'rm -rf "$project"' EXIT
-cd "$project"
-stet new . tool empty > /dev/null
-stet add "$package" local/conflicts
+. test/support/new_project.sh
 
-# Prints the README's first, second or third block of this language.
-readme_block() {
-  awk -v fence="\`\`\`$1" -v wanted="$2" '
-    /^```/ { inside = ($0 == fence && ++seen == wanted); next }
-    inside' "$package/README.md"
-}
-
-for example in 1 2 3; do
+for example in $(seq "$example_count"); do
   { printf 'must not panic\n\n'; readme_block stet $example; } > src/main.stet
   stet prove --thorough
-  stet run src/main.stet > printed.txt
-  readme_block text $example | diff - printed.txt
+  readme_block text $example | expect_output
 done
 
 # This has a type of its own, a budget, and a check that may fail and runs a search itself.
@@ -53,8 +40,7 @@ fn main() {
 }
 END
 stet prove --thorough
-stet run src/main.stet > printed.txt
-printf 'clash [0, 1]\nrepair [1]\nrepair [0]\n' | diff - printed.txt
+printf 'clash [0, 1]\nrepair [1]\nrepair [0]\n' | expect_output
 
 # Here the requirements are borrowed.
 cat > src/main.stet <<'END'
@@ -71,5 +57,4 @@ fn main() {
 }
 END
 stet prove --thorough
-stet run src/main.stet > printed.txt
-printf 'zlib 1, zlib 2\nzlib 2\nzlib 1\n' | diff - printed.txt
+printf 'zlib 1, zlib 2\nzlib 2\nzlib 1\n' | expect_output
