@@ -20,7 +20,7 @@ They hold in either search, with any costs, ceiling and fixed requirements.
 
 ## Other rules
 - The same input and check always give the same order. Callers rely on the order of `Search.new` and on the subsets that it checks, so those stay the same from one version to the next.
-- A ranked search's checks, and its order among equal costs, may change from one version to the next. The searches that README.md times at under a second have to stay under a second, and within the limits on checks in test/jobs/check_limits.stet.
+- A ranked search's checks, and its order among equal costs, may change from one version to the next. The ranked searches that README.md times at under a second have to stay under a second, and within the limits on checks in test/jobs/check_limits.stet.
 - The positions to fix can be in any order, and giving one twice is the same as giving it once.
 - A fixed requirement needs a cost in range, like any other.
 - A ranked search for clashes refuses every request to fix more, even one with no positions. A search that has finished refuses just what any other would.
